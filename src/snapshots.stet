@@ -1,0 +1,38 @@
+// What a folder holds at one moment.
+import system { FileTime }
+
+// The SHA-256 of a file's bytes.
+pub type Digest = [u8; 32]
+
+pub type Contents =
+  | file(Digest)
+  | folder
+  | link(target: Text)
+  | special  // A pipe, a socket or a device.
+
+// An extended attribute. Linux keeps access lists in these.
+pub data Attribute { name: Text, value: List<u8> }
+
+// All that two runs of a script should agree on about a path. It has no times, since the runs
+// happen at different ones.
+pub data State {
+  contents: Contents,
+  mode: Int,
+  user: Int,
+  group: Int,
+  attributes: List<Attribute> = [],  // Sorted by name.
+}
+
+// All that a move or a faithful copy keeps.
+pub data Entry { state: State, modified: FileTime }
+
+// The entries by their paths below the folder, such as "a/b.txt". The folder itself is "".
+pub type Entries = Map<Text, Entry>
+
+// A folder's own time moves whenever a name in it does, so it isn't a change in itself.
+pub fn Entry.is_edited_in(self, later: Entry) -> Bool {
+  @state != later.state or (@state.contents is not :folder and @modified != later.modified)
+}
+
+// Returns the last name in a path.
+pub fn name_of(path: Str) -> Str { path.cut_last('/').1 else path }
