@@ -50,7 +50,8 @@ spec fn are_renames_paired(changes: Changes) -> Bool {
   }
 }
 
-spec fn describes(changes: Changes, before: Entries, after: Entries) -> Bool {
+// Whether `changes` has each changed path and no other, with the truth about each.
+pub spec fn describes(changes: Changes, before: Entries, after: Entries) -> Bool {
   (every path: Text { changes.has(path) == is_changed(path, before, after) })
     and (every path, change in changes { is_true_of(change, path, before, after) })
     and are_renames_paired(changes)

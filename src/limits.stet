@@ -1,0 +1,84 @@
+// Judges a run's changes against the declared scope and limits.
+import ./changes { Change, Changes, describes }
+import ./scopes { Scope }
+import ./snapshots { Entries }
+
+pub type Class = additions | edits | renames | deletions
+
+pub type Limit = Int where it >= 0
+
+pub data Limits {
+  scope: Scope,
+  additions: Limit = 0,
+  edits: Limit = 0,
+  renames: Limit = 0,
+  deletions: Limit = 0,
+}
+
+pub type Breach = out_of_scope(path: Text) | over_limit(Class, count: Int, limit: Limit)
+
+// A rename is counted once, at its old path.
+pub table counts_as(change: Change, class: Class) -> Bool {
+  :added(_)      | :additions => true
+  :edited(_, _)  | :edits     => true
+  :renamed_to(_) | :renames   => true
+  :deleted(_)    | :deletions => true
+  _              | _          => false
+}
+
+pub fn count_of(changes: Changes, class: Class) -> Int {
+  changes.count((_, change) => counts_as(change, class))
+}
+
+pub spec fn Limits.allows(self, changes: Changes) -> Bool {
+  (every path, _ in changes { @scope.covers(path) })
+    and changes.count((_, change) => change is :added(_)) <= @additions
+    and changes.count((_, change) => change is :edited(_, _)) <= @edits
+    and changes.count((_, change) => change is :renamed_to(_)) <= @renames
+    and changes.count((_, change) => change is :deleted(_)) <= @deletions
+}
+
+pub fn Limits.breaches(self, changes: Changes) -> List<Breach> {
+  claim result.is_empty() == @allows(changes)
+
+  var found: List<Breach> = changes.keys()
+    .sorted()
+    .filter(path => not @scope.covers(path))
+    .map(path => Breach.out_of_scope(path))
+  check_count(edit found, changes, :additions, @additions)
+  check_count(edit found, changes, :edits, @edits)
+  check_count(edit found, changes, :renames, @renames)
+  check_count(edit found, changes, :deletions, @deletions)
+  found
+}
+
+fn check_count(edit found: List<Breach>, changes: Changes, class: Class, limit: Limit) {
+  count = count_of(changes, class)
+  if count > limit { found.push(:over_limit(class, count, limit)) }
+}
+
+// Whatever is outside the scope is still there as it was, and nothing has appeared there.
+pub proof fn nothing_outside_the_scope_changes(
+  limits: Limits,
+  changes: Changes,
+  before: Entries,
+  after: Entries,
+  path: Text,
+) {
+  require describes(changes, before, after), limits.allows(changes), not limits.scope.covers(path)
+  claim after.get(path)?.state == before.get(path)?.state
+}
+
+// If no deletion or edit is allowed, all that the folder held is still in it, if under a new name.
+pub proof fn nothing_is_lost_by_default(
+  limits: Limits,
+  changes: Changes,
+  before: Entries,
+  after: Entries,
+  path: Text,
+) {
+  require describes(changes, before, after), limits.allows(changes), before.has(path)
+  require limits.deletions == 0, limits.edits == 0
+  claim after.get(if changes.get(path) is some(:renamed_to(to)) { to } else { path })?.state
+    == before[path].state
+}

@@ -1,0 +1,29 @@
+fn covered(patterns: [Text]) -> Text {
+  scope = Scope.parse(patterns) catch e { panic("{e}") }
+  paths = ["", ".x.log", "a.log", "logs", "logs/a.log", "logs/old/b.log", "logs2", "x/logs"]
+  paths.filter(path => scope.covers(path)).map(path => "<{path}>").join("")
+}
+
+test "a folder covers itself and all below it, and not a name that only looks like it" {
+  expect covered([each("logs", "logs/", "./logs")]) == "<logs><logs/a.log><logs/old/b.log>"
+}
+
+test "a pattern starts at the top of the folder" {
+  expect covered(["*.log"]) == "<.x.log><a.log>"
+  expect covered(["logs/*.log"]) == "<logs/a.log>"
+  expect covered(["logs/*"]) == "<logs/a.log><logs/old/b.log>"
+  expect covered(["logs/**/*.log"]) == "<logs/a.log><logs/old/b.log>"
+  expect covered([`{logs2,a.log}`]) == "<a.log><logs2>"
+  expect covered(["a.log", "x"]) == "<a.log><x/logs>"
+}
+
+test "no pattern covers nothing, and only a dot covers the folder itself" {
+  expect covered([]) == ""
+  expect not covered([each("*", "**")]).contains("<>")
+  expect covered([each(".", "./")])
+    == "<><.x.log><a.log><logs><logs/a.log><logs/old/b.log><logs2><x/logs>"
+}
+
+test "a pattern that isn't a plain relative path is rejected" {
+  expect Scope.parse([each("", "/", "/etc", "..", "a/../b", "a//b", "!a")]) fails BadPattern { .. }
+}
