@@ -29,6 +29,15 @@ pub data Entry { state: State, modified: FileTime }
 // The entries by their paths below the folder, such as "a/b.txt". The folder itself is "".
 pub type Entries = Map<Text, Entry>
 
+// Which file on which disk a path names. Hard links share one.
+pub data FileId { device: Int, inode: Int }
+
+// What a copy can't keep. The kernel sets `changed` at every change, and nobody can put it back.
+pub data Stamp { id: FileId, hard_links: Int, changed: FileTime }
+
+// Both maps have the same paths, with each folder before what's in it.
+pub data Snapshot { entries: Entries = Map(), stamps: Map<Text, Stamp> = Map() }
+
 // A folder's own time moves whenever a name in it does, so it isn't a change in itself.
 pub fn Entry.is_edited_in(self, later: Entry) -> Bool {
   @state != later.state or (@state.contents is not :folder and @modified != later.modified)
