@@ -1,0 +1,54 @@
+import system { FakeDisk, FileTime }
+import tasks
+import ./hazards
+import ./scan
+
+fn sample_disk() -> FakeDisk {
+  var disk = FakeDisk.new()
+  for path in ["data/a", "data/logs/b", "data/logs/old/c"] { disk.files[path] = path.bytes }
+  disk
+}
+
+with Fs, Disk, FileInfo, FileControl = sample_disk()
+
+fn copy_data() -> Snapshot {
+  _ = tasks.sleep(1s)
+  io.make_folders("copy")
+  copy_folder(io.Folder.open_to_read("data"), io.Folder.open_to_edit("copy"), scan.snapshot("data"))
+  scan.snapshot("copy")
+}
+
+test "a copy has the same contents, modes, owners, times and attributes" {
+  data = io.Folder.open_to_edit("data")
+  expect FileControl.set_attribute(data.open_to_write("a").handle, "user.note", "x") == :done
+  expect FileControl.set_attribute(data.handle, "user.note", "y") == :done
+  file_details.set_metadata(data, "a", mode: 0o4444, modified: FileTime.from_seconds(5, 6))
+  file_details.set_metadata(data, "logs/b", user: 7, group: 8)
+  file_details.set_metadata(data, "logs", mode: 0o555)
+  data.save(system.decode_file_name([0xff, '\n']), "")
+  file_details.make_symlink("logs/../a", "data/link")
+  expect copy_data().entries == scan.snapshot("data").entries
+}
+
+test "hard links stay linked to each other, and not to the original" {
+  file_details.make_hard_link("data/a", "data/logs/twin")
+  copied = copy_data()
+  expect copied.stamps["a"].id == copied.stamps["logs/twin"].id
+  expect hazards.find(copied) == [] and hazards.find(scan.snapshot("data")) == []
+}
+
+test "copying leaves the original as it was" {
+  before = scan.snapshot("data")
+  _ = copy_data()
+  expect scan.snapshot("data") == before
+}
+
+test "an owner that can't be kept is named" {
+  FileControl.chown_in.answer_next(:failed(:denied))
+  expect copy_data() fails OwnerNotKept { path: "a" }
+}
+
+test "a full disk is a failure" {
+  Fs.free_bytes = 10
+  expect copy_data() fails io.Error { reason: :full, .. }
+}
