@@ -1,0 +1,94 @@
+// The private place where a script is rehearsed.
+//
+// The copies of the folder and the script have their full paths below a temporary folder. So a
+// script that finds its way by `..` or by its own location reaches the copy, and not the original.
+import file_details
+import file_trees
+import io
+import system { FileTime }
+import ./copying
+import ./differences
+import ./scripts { Script }
+import ./snapshots { Snapshot }
+
+pub type Stage {
+  root: Path,
+  below_root: Text,  // Where the folder's copy is.
+  surroundings: Map<Text, io.Stat>,
+  pub readonly folder: Path,
+  pub readonly program: Text,
+}
+
+pub data TempFolderInside {}
+
+// Sets a stage up, calls `work`, and removes the stage.
+pub fn with_stage<T: Owned, E>(
+  original: Path,
+  snapshot: Snapshot,
+  script: Script,
+  work: fn(Stage) -> T fails E | io.Error,
+) -> T {
+  if io.is_within(io.temp_folder(), original) { fail TempFolderInside {} }
+
+  io.with_temp_folder(root => {
+    outcome = work(set_up(root, original, snapshot, script)) catch e {
+      allow_removal(root)
+      fail e
+    }
+
+    allow_removal(root)
+    outcome
+  })
+}
+
+fn set_up(root: Path, original: Path, snapshot: Snapshot, script: Script) -> Stage {
+  top = io.Folder.open_to_edit(root)
+  below_root = copy io.real_path(original).trim_prefix("/")
+  top.make_folders(below_root, durable: false)
+  copying.copy_folder(io.Folder.open_to_read(original), top.subfolder(below_root), snapshot)
+
+  program = script.location.trim_prefix("/")
+  if not program.starts_with("{below_root}/") {
+    if program.cut_last('/') is (parent, some(_)) { top.make_folders(parent, durable: false) }
+    top.save_new(program, script.bytes, mode: 0o700, durable: false)
+  }
+
+  // With old times, even a change in this tick of the clock shows.
+  for path, _ in surroundings_of(top, below_root) {
+    file_details.set_metadata(top, path, modified: FileTime.from_seconds(0))
+  }
+
+  Stage {
+    root,
+    folder: root.inside(below_root) else panic("a real path other than / has only plain names"),
+    program: "{io.real_path(root)}/{program}",
+    surroundings: surroundings_of(top, below_root),
+    below_root,
+  }
+}
+
+// Returns all that's on the stage, apart from the folder's copy.
+fn surroundings_of(top: io.Folder, below_root: Str) -> Map<Text, io.Stat> {
+  var found = Map<Text, io.Stat>()
+  found[""] = top.stat() else fail top.error("", :missing)
+  for entry in top.walk("", below => below != below_root) {
+    if entry.name != below_root { found[entry.name] = entry.stat }
+  }
+
+  found
+}
+
+// Returns the absolute paths outside the folder that the script would have changed in a real run.
+pub fn Stage.stray_changes(self) -> List<Text> {
+  now = surroundings_of(io.Folder.open_to_read(@root), @below_root)
+  differences.between(@surroundings, now).map(path => "/{path}")
+}
+
+// A read-only folder can't be emptied, and the copy mustn't be left behind.
+fn allow_removal(root: Path) {
+  file_trees.walk_to_edit(root, entry => {
+    if entry.event is :found(:folder) { _ = FileControl.chmod_in(entry.folder, entry.name, 0o700) }
+
+    :enter
+  }) catch _ {}  // The removal reports whatever it has to leave.
+}

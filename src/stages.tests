@@ -1,0 +1,63 @@
+import clock { FakeRandom }
+import system { FakeDisk, FakeEnv, FakeLog }
+import unix { FakeProcess }
+import ./scan
+import ./scripts
+
+fn sample_disk() -> FakeDisk {
+  var disk = FakeDisk.new()
+  for path in ["data/logs/a", "data/own.sh", "bin/tidy.sh"] { disk.files[path] = path.bytes }
+  disk
+}
+
+with Fs, Disk, FileInfo, FileControl = sample_disk(),
+  Env = FakeEnv { vars: Map(), arguments: [] },
+  Process = FakeProcess.new(),
+  Random = FakeRandom.new(),
+  Log = FakeLog.new()
+
+data Broken {}
+
+fn on_stage<E>(script: Path, work: fn(Stage) fails E | io.Error) {
+  file_details.chmod(script, 0o755)
+  with_stage("data", scan.snapshot("data"), scripts.load(script), work)
+}
+
+test "the folder and the script keep their places relative to each other" {
+  script: Path = each("data/own.sh", "bin/tidy.sh")
+  on_stage(script, stage => {
+    root = io.real_path(stage.root)
+    expect io.real_path(stage.folder) == "{root}/here/data"
+    expect stage.program == "{root}/here/{script.display()}"
+    expect io.read(system.any_path(stage.program)) == io.read(script)
+    expect scan.snapshot(stage.folder).entries == scan.snapshot("data").entries
+    expect file_details.metadata(stage.root, follow: false)?.mode == 0o700
+  })
+}
+
+test "a change beside the copy is a stray, even if it's taken back" {
+  on_stage("bin/tidy.sh", stage => {
+    io.save("{stage.root}/here/data/new", "")
+    expect stage.stray_changes() == []
+    io.save("{stage.root}/here/beside", "")
+    expect stage.stray_changes() == ["/here", "/here/beside"]
+    io.remove("{stage.root}/here/beside")
+    expect stage.stray_changes() == ["/here"]
+  })
+}
+
+test "the stage is removed, even with locked folders or after a failure" {
+  does_fail = each(false, true)
+  file_details.chmod("data/logs", 0o555)
+  on_stage("bin/tidy.sh", stage => {
+    file_details.chmod("{stage.root}/here/data", 0)
+    if does_fail { fail Broken {} }
+  }) catch Broken(_) {}
+
+  expect io.list_names("/tmp") == []
+}
+
+test "the stage can't be inside the folder" {
+  Env.vars["TMPDIR"] = "/here/data/logs"
+  expect on_stage("bin/tidy.sh", _ => {}) fails TempFolderInside {}
+}
