@@ -1,0 +1,86 @@
+// Decides whether a script may be rehearsed, and whether it may then run for real.
+import system
+import ./changes { Changes }
+import ./differences
+import ./hazards { Hazard }
+import ./launcher { Ending }
+import ./limits { Breach, Limits }
+import ./scripts { Script }
+import ./snapshots { Entries, Snapshot, Stamp }
+
+// The starting state that a rehearsal stands on.
+pub data Start { folder: Snapshot, script: Script }
+
+// What a run did. `hazards` are those that it left in its folder.
+pub data Run { ending: Ending, changes: Changes, hazards: List<Hazard> }
+
+// `strays` are the paths outside the folder that it was seen to change.
+pub data Rehearsal { run: Run, strays: List<Text> }
+
+// The folder and the script, as they are after the rehearsal.
+pub data Present { entries: Entries, script: Script, stamps: Map<Text, Stamp> }
+
+pub type Objection =
+  | hazard(Hazard)
+  | script_names_folder(spelling: Text)
+  | argument_names_folder(argument: Text)
+  | rehearsal_failed(Ending)
+  | breach(Breach)
+  | made_hazard(Hazard)
+  | stray(path: Text)
+  | folder_changed(path: Text)
+  | script_changed
+
+// `spellings` are the folder's absolute paths. By one of those, a rehearsal would reach the
+// original.
+pub fn objections_to_start(start: Start, arguments: [Text], spellings: [Text]) -> List<Objection> {
+  claim if result.is_empty() { hazards.is_enclosed(start.folder) }
+
+  in_script = spellings.filter(spelling => scripts.mentions(start.script.bytes, spelling))
+  in_arguments = arguments.filter(argument => {
+    spellings.any(spelling => scripts.mentions(system.raw_name_bytes(argument), spelling))
+  })
+
+  hazards.find(start.folder).map(hazard => Objection.hazard(hazard))
+    + in_script.map(spelling => Objection.script_names_folder(spelling))
+    + in_arguments.map(argument => Objection.argument_names_folder(argument))
+}
+
+pub spec fn has_passed(rehearsal: Rehearsal, limits: Limits) -> Bool {
+  rehearsal.run.ending is :succeeded
+    and limits.allows(rehearsal.run.changes)
+    and rehearsal.run.hazards.is_empty()
+    and rehearsal.strays.is_empty()
+}
+
+pub fn objections_to_rehearsal(rehearsal: Rehearsal, limits: Limits) -> List<Objection> {
+  claim result.is_empty() == has_passed(rehearsal, limits)
+
+  var found = List<Objection>()
+  if rehearsal.run.ending is not :succeeded { found.push(:rehearsal_failed(rehearsal.run.ending)) }
+
+  found
+    + limits.breaches(rehearsal.run.changes).map(breach => Objection.breach(breach))
+    + rehearsal.run.hazards.map(hazard => Objection.made_hazard(hazard))
+    + rehearsal.strays.map(path => Objection.stray(path))
+}
+
+pub spec fn is_unchanged(start: Start, present: Present) -> Bool {
+  present.script == start.script and every path: Text {
+    present.entries.get(path) == start.folder.entries.get(path)
+      and present.stamps.get(path) == start.folder.stamps.get(path)
+  }
+}
+
+pub fn objections_to_present(start: Start, present: Present) -> List<Objection> {
+  claim result.is_empty() == is_unchanged(start, present)
+
+  var paths = differences.between(start.folder.entries, present.entries)
+    + differences.between(start.folder.stamps, present.stamps)
+  paths.sort()
+  paths.dedup()
+
+  var found = paths.map(path => Objection.folder_changed(path))
+  if present.script != start.script { found.push(:script_changed) }
+  found
+}

@@ -1,0 +1,60 @@
+import system { FileTime }
+import ./samples { entry, file, tree }
+import ./scopes { Scope }
+import ./snapshots { FileId }
+
+fn stamp(inode: Int) -> Stamp {
+  Stamp { id: FileId { device: 1, inode }, hard_links: 1, changed: FileTime.from_seconds(0) }
+}
+
+fn start_with(script: Str) -> Start {
+  Start {
+    folder: Snapshot { entries: tree([("a", file("a"))]), stamps: Map.of_pairs([("a", stamp(1))]) },
+    script: Script { location: "/bin/tidy", bytes: copy script.bytes, stamp: stamp(2) },
+  }
+}
+
+test "a script isn't rehearsed if it could reach the original" {
+  spellings: List<Text> = ["/srv/data", "/data"]
+  expect objections_to_start(start_with("rm a"), ["/usr/bin/gzip"], spellings) == []
+  expect objections_to_start(start_with("rm /data/a"), ["/srv/data/a"], spellings)
+    == [:script_names_folder("/data"), :argument_names_folder("/srv/data/a")]
+
+  var start = start_with("rm a")
+  start.folder.entries["a"] = entry(:link("/etc"))
+  expect objections_to_start(start, [], spellings) == [:hazard(:link_leads_outside("a", "/etc"))]
+}
+
+test "every objection to a rehearsal is listed" {
+  deletion = changes.classify(tree([("a", file("a"))]), tree([]))
+  run = Run { ending: :exited(1), changes: deletion, hazards: [:special_file("p")] }
+  expect objections_to_rehearsal(
+    Rehearsal { run, strays: ["/x"] },
+    Limits { scope: Scope.parse([]) },
+  )
+    == [
+      :rehearsal_failed(:exited(1)),
+      :breach(:out_of_scope("a")),
+      :breach(:over_limit(:deletions, 1, 0)),
+      :made_hazard(:special_file("p")),
+      :stray("/x"),
+    ]
+}
+
+test "new contents, a new stamp or a new script is a change of the starting state" {
+  start = start_with("rm a")
+  same = Present {
+    entries: start.folder.entries,
+    script: start.script,
+    stamps: start.folder.stamps,
+  }
+
+  expect objections_to_present(start, same) == []
+
+  edited = Present { ..same, entries: tree([("a", file("b"))]) }
+  replaced = Present { ..same, stamps: Map.of_pairs([("a", stamp(3))]) }
+  present = each(edited, replaced, Present { ..edited, stamps: replaced.stamps })
+  expect objections_to_present(start, present) == [:folder_changed("a")]
+  expect objections_to_present(start, Present { ..same, script: start_with("rm *").script })
+    == [:script_changed]
+}
