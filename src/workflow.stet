@@ -1,0 +1,135 @@
+// Rehearses a script, judges it, runs it for real and compares the two runs.
+import io
+import tasks
+import ./changes { Changes, classify }
+import ./differences
+import ./gate { Objection, Present, Rehearsal, Run, Start }
+import ./hazards
+import ./launcher { Ending, Launcher }
+import ./limits { Limits }
+import ./report
+import ./scan
+import ./scripts
+import ./stages
+import ./surprises { Surprise }
+
+pub data Job {
+  folder: Path,
+  script: Path,
+  arguments: List<Text> = [],
+  limits: Limits,
+  rehearse_only: Bool = false,
+}
+
+pub type Outcome =
+  | refused(List<Objection>)
+  | only_rehearsed
+  | matched
+  | surprised(real: Run, List<Surprise>)
+  | unchecked(Ending, io.Error)
+
+pub data FolderInUse {}
+pub data CopyDiffers { path: Text }
+
+pub fn run(job: Job) -> Outcome {
+  claim before rehearse(_, start) { hazards.is_enclosed(start.folder) }
+
+  // The rehearsal passed, and a look that was taken after it found its starting state unchanged.
+  claim before run_for_real(_, start, _) {
+    not job.rehearse_only
+      and last rehearse(_, start) returned rehearsal
+      and gate.has_passed(rehearsal, job.limits)
+      and last look_again returned present
+      and gate.is_unchanged(start, present)
+      and after rehearse returned _ { look_again returned _ }
+  }
+
+  claim run_for_real.calls.size <= 1
+  claim never uses Launcher except [rehearse, run_for_real]
+
+  // Whoever is told that the real run wasn't started can rely on it.
+  claim if fails or result is :refused(_) | :only_rehearsed { run_for_real never called }
+
+  _lock = lock(job.folder)
+  start = Start { script: scripts.load(job.script), folder: scan.snapshot(job.folder) }
+  var objections = gate.objections_to_start(start, job.arguments, spellings_of(job.folder))
+  if not objections.is_empty() { return :refused(objections) }
+
+  io.write_stdout(report.rehearsal_heading)
+  rehearsal = rehearse(job, start)
+  io.write_stdout(report.of_changes("rehearsal", rehearsal.run.changes))
+  objections = gate.objections_to_rehearsal(rehearsal, job.limits)
+  if objections.is_empty() and not job.rehearse_only { io.write_stdout(report.real_run_heading) }
+
+  // Even a rehearsal that's refused may have reached the original, so this look is always taken.
+  // Nothing may be printed between it and the real run, since a print can wait for any time.
+  objections.append(gate.objections_to_present(start, look_again(job)))
+  if not objections.is_empty() { return :refused(objections) }
+  if job.rehearse_only { return :only_rehearsed }
+
+  run_for_real(job, start, rehearsal.run.changes)
+}
+
+fn lock(folder: Path) -> io.Lock {
+  io.Folder.open_to_edit(folder).lock(wait: 0s) catch io.Error { reason: :busy, .. } {
+    fail FolderInUse {}
+  }
+}
+
+fn spellings_of(folder: Path) -> List<Text> {
+  var spellings: List<Text> = [io.real_path(folder)]
+  given = folder.display()
+  if given.starts_with("/") and given != "/" {
+    _ = spellings.push_unique(copy given.trim_suffix("/"))
+  }
+
+  spellings
+}
+
+fn rehearse(job: Job, start: Start) -> Rehearsal {
+  stages.with_stage(job.folder, start.folder, start.script, stage => {
+    copied = scan.snapshot(stage.folder)
+    if differences.between(start.folder.entries, copied.entries).first() is some(path) {
+      fail CopyDiffers { path }
+    }
+
+    // The original is locked during the real run, so a script that minds that has to mind it now.
+    _lock = lock(stage.folder)
+    ending = launcher.run(stage.program, job.arguments, stage.folder)
+    Rehearsal { run: examine(stage.folder, start, ending), strays: stage.stray_changes() }
+  })
+}
+
+// Reading the contents can take minutes. The stamps come last, to catch what changed meanwhile.
+fn look_again(job: Job) -> Present {
+  entries = scan.snapshot(job.folder).entries
+  script = scripts.load(job.script)
+  Present { entries, script, stamps: scan.stamps(job.folder) }
+}
+
+fn run_for_real(job: Job, start: Start, rehearsed: Changes) -> Outcome {
+  ending = launcher.run(start.script.location, job.arguments, job.folder)
+
+  // After Ctrl-C, it matters most to know how far the script got.
+  real = tasks.uncanceled(forever, () => examine(job.folder, start, ending)) catch e {
+    return :unchecked(ending, e)
+  }
+
+  conclude(rehearsed, real)
+}
+
+fn examine(folder: Path, start: Start, ending: Ending) -> Run {
+  left = scan.snapshot(folder)
+  Run { ending, changes: classify(start.folder.entries, left.entries), hazards: hazards.find(left) }
+}
+
+fn conclude(rehearsed: Changes, real: Run) -> Outcome {
+  claim (result is :matched)
+    == (real.ending is :succeeded
+      and real.hazards.is_empty()
+      and every path: Text { rehearsed.get(path) == real.changes.get(path) })
+
+  found = surprises.compare(rehearsed, real.changes)
+  if real.ending is :succeeded and real.hazards.is_empty() and found.is_empty() { return :matched }
+  :surprised(real, found)
+}

@@ -1,0 +1,179 @@
+// These tests have a fake disk, and a fake script that makes the moves that each test lists.
+import clock { FakeRandom }
+import file_details
+import system { FakeDisk, FakeEnv, FakeLog, FakeStdout }
+import unix { FakeProcess }
+import ./scopes { Scope }
+
+type Move =
+  | write(path: Text, contents: Text)
+  | remove(path: Text)
+  | rename(from: Text, to: Text)
+  | link(path: Text, target: Path)
+  | write_elsewhere(path: Path)  // As another program would, or a script with an absolute path.
+  | lock_out(path: Text)
+  | end(Ending)
+
+data FakeScript { rehearsal: List<Move>, real: List<Move> }
+
+FakeScript is Launcher {
+  fn run(self, _program: Str, _arguments: [Text], folder: Path) -> Launcher.run {
+    is_real = folder.display() == "data"
+    if is_real { Log.line("real run") }
+    _ = tasks.sleep(1s)
+    :ended(play(if is_real { @real } else { @rehearsal }, folder) catch _ { :exited(1) })
+  }
+}
+
+fn play(moves: [Move], path: Path) -> Ending {
+  folder = io.Folder.open_to_edit(path)
+  for move in moves {
+    match move {
+      :write(name, contents) => folder.save(name, contents)
+      :remove(name) => folder.remove(name)
+      :rename(from, to) => folder.rename(from, to)
+      :link(name, target) => file_details.make_symlink(target, "{path}/{name}")
+      :write_elsewhere(other) => io.save(other, "changed")
+      :lock_out(name) => file_details.set_metadata(folder, name, mode: 0)
+      :end(ending) => return ending
+    }
+  }
+
+  :succeeded
+}
+
+fn sample_disk() -> FakeDisk {
+  var disk = FakeDisk.new()
+  for path in ["data/a", "data/b", "data/logs/c", "tidy.sh"] { disk.files[path] = path.bytes }
+  disk
+}
+
+with Fs, Disk, FileInfo, FileControl = sample_disk(),
+  Env = FakeEnv { vars: Map(), arguments: [] },
+  Process = FakeProcess.new(),
+  Random = FakeRandom.new(),
+  Log = FakeLog.new(),
+  Stdout = FakeStdout {}
+
+fn sample_job(scope: Str = ".") -> Job {
+  file_details.chmod("tidy.sh", 0o755)
+  limits = Limits {
+    scope: Scope.parse([copy scope]),
+    additions: 1,
+    edits: 1,
+    renames: 1,
+    deletions: 1,
+  }
+
+  Job { folder: "data", script: "tidy.sh", limits }
+}
+
+fn run_script(job: Job, rehearsal: [Move], real: [Move]) -> Outcome {
+  with Launcher = FakeScript { rehearsal, real } { run(job) }
+}
+
+fn verdict(job: Job, moves: [Move]) -> Text { report.of_outcome(run_script(job, moves, moves)) }
+
+fn real_runs() -> Int { Log.lines.count(line => line == "real run") }
+
+fn expect_refusal(job: Job, moves: [Move], reasons: Str) {
+  expect verdict(job, moves) == "REFUSED. The real run was not started.\n{reasons}\n"
+  expect real_runs() == 0 and io.list_names("/tmp") == []
+}
+
+test "a script that fits is rehearsed, and then run once" {
+  moves: List<Move> = [
+    :write("new", "n"),
+    :write("a", "2"),
+    :rename("b", "logs/b"),
+    :remove("logs/c"),
+  ]
+  expect run_script(sample_job(), moves, moves) is :matched
+  expect Stdout.out.utf8() == """
+    == Rehearsal
+    The rehearsal made 1 addition, 1 edit, 1 rename, 1 deletion:
+      a: edited (contents)
+      b: renamed to logs/b
+      logs/c: deleted file
+      new: added file
+    == Real run, if nothing has changed meanwhile
+
+    """
+  expect scan.snapshot("data").entries.keys() == ["", "a", "logs", "logs/b", "new"]
+  expect real_runs() == 1 and io.list_names("/tmp") == []
+}
+
+test "a rehearsal alone leaves the original as it was" {
+  (job, before) = (Job { ..sample_job(), rehearse_only: true }, scan.snapshot("data"))
+  expect run_script(job, [:remove("a")], []) is :only_rehearsed
+  expect real_runs() == 0 and scan.snapshot("data") == before
+}
+
+test "a rehearsal that fails is refused" {
+  ending: Ending = each(:exited(1), :killed(9), :left_processes, :interrupted, :broke("why"))
+  expect run_script(sample_job(), [:end(ending)], []) is :refused([:rehearsal_failed(_)])
+  expect real_runs() == 0
+}
+
+test "a rehearsal that goes over a limit or outside the scope is refused" {
+  expect_refusal(
+    sample_job(),
+    [:remove("a"), :remove("b")],
+    "! 2 deletions, but --max-deletions is 1",
+  )
+  expect_refusal(sample_job("logs"), [:rename("logs/c", "c")], "! c is outside the scope")
+}
+
+test "a folder that changes during the rehearsal is refused" {
+  expect_refusal(sample_job(), [:write_elsewhere("data/logs/c")], """
+    ! logs has changed in the original since the rehearsal began
+    ! logs/c has changed in the original since the rehearsal began
+    """)
+}
+
+test "a script that changes during the rehearsal is refused" {
+  expect_refusal(
+    sample_job(),
+    [:write_elsewhere("tidy.sh")],
+    "! the script has changed since the rehearsal began",
+  )
+}
+
+test "a link that leads outside is refused, whether it was there or the script makes it" {
+  reason = "out is a link to ../x, which leads outside the folder"
+  expect_refusal(sample_job(), [:link("out", "../x")], "! after the rehearsal, {reason}")
+
+  Stdout.out.clear()
+  file_details.make_symlink("../x", "data/out")
+  expect_refusal(sample_job(), [], "! {reason}")
+  expect Stdout.out.is_empty()  // It wasn't even rehearsed.
+}
+
+test "the real run doesn't start if the rehearsal's report is lost" {
+  Stdout.write_unbuffered.answer_next(:done)
+  Stdout.write_unbuffered.answer_next(:failed(:full))
+  expect run_script(sample_job(), [], []) fails io.Error { reason: :full, .. }
+  expect real_runs() == 0
+}
+
+test "every surprise is flagged" {
+  rehearsal: List<Move> = [:write("a", "1"), :remove("b"), :write("same", "s")]
+  real: List<Move> = [:write("a", "2"), :write("same", "s"), :link("out", "/etc"), :end(:exited(4))]
+  expect report.of_outcome(run_script(sample_job(), rehearsal, real)) == """
+    The real run made 2 additions, 1 edit, 0 renames, 0 deletions:
+      a: edited (contents)
+      out: added link to /etc
+      same: added file
+    SURPRISE. The real run was not like the rehearsal.
+    ! the real run exited with code 4
+    ! a: edited both times, but differently (contents)
+    ! b: deleted file in the rehearsal, but untouched in the real run
+    ! out: untouched in the rehearsal, but added link to /etc in the real run
+    ! after the real run, out is a link to the absolute path /etc, which leads out of any copy
+
+    """
+}
+
+test "a real run that can't be checked isn't reported as one that never started" {
+  expect run_script(sample_job(), [], [:lock_out("a")]) is :unchecked(:succeeded, _)
+}
