@@ -177,3 +177,40 @@ test "every surprise is flagged" {
 test "a real run that can't be checked isn't reported as one that never started" {
   expect run_script(sample_job(), [], [:lock_out("a")]) is :unchecked(:succeeded, _)
 }
+
+test "of several runs at once on one folder, only one goes ahead" {
+  job = sample_job()
+  verdicts = tasks.map_index(3, _ => verdict(job, [:remove("a")]) catch FolderInUse(_) { "in use" })
+  expect verdicts.count(text => text == "in use") == 2 and real_runs() == 1
+  expect verdicts.any(text => text.starts_with("OK."))
+}
+
+// Each call that reaches the disk fails in turn. The script only ever deletes a.
+test "whichever disk call fails, no run starts that shouldn't, and none is misreported" {
+  set_time_limit(120s)
+  deletions: Int = each(0, 1)
+  job = sample_job()
+  Fs.failing_calls = [each(0..most_disk_calls)]
+  outcome: Outcome? = run_script(
+    Job { ..job, limits: Limits { ..job.limits, deletions } },
+    [:remove("a")],
+    [:remove("a")],
+  ) catch _ {
+    none
+  }
+
+  has_run = outcome is some(:matched | :surprised(_, _) | :unchecked(_, _))
+  expect real_runs() == if has_run { 1 } else { 0 }
+  if not has_run { expect Fs.files.has("data/a") }
+  if deletions == 0 { expect not has_run }
+  if outcome is some(:matched) { expect not Fs.files.has("data/a") }
+}
+
+const most_disk_calls = 400
+
+test "that test reaches the last disk call" {
+  job = sample_job()
+  Fs.failing_calls = [most_disk_calls]
+  expect run_script(job, [:remove("a")], [:remove("a")]) is :matched
+  expect not Fs.failing_calls.is_empty()
+}
