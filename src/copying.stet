@@ -2,84 +2,85 @@
 import file_details
 import io
 import system
-import ./snapshots { Entry, FileId, Snapshot }
+import ./snapshots { Entry, FileId, Snapshot, path_of }
 
 // Only root may give a file to another user, or to a group that it isn't in.
 pub data OwnerNotKept { path: Text }
 
-// Fills the empty folder `to` with what `snapshot` lists of `from`. It has to list no special file.
+// `first_names` has the path at which each file with several names was copied.
+type Copier { top: read io.Folder, snapshot: read Snapshot, first_names: Map<FileId, Text> = Map() }
+
+// Fills the empty folder `to` from `from`, whose snapshot has to list no special file.
 pub fn copy_folder(from: io.Folder, to: io.Folder, snapshot: Snapshot) {
-  var first_names = Map<FileId, Text>()
-  for path, entry in snapshot.entries {
-    stamp = snapshot.stamps[path]
+  var copier = Copier { top: to, snapshot }
+  copier.fill(from, to, "")
+}
+
+fn Copier.fill(edit self, from: io.Folder, to: io.Folder, folder_path: Str) {
+  for name in from.list_names() {
+    path = path_of(folder_path, name)
+    entry = @snapshot.entries.get(path) else fail from.error("", :changed)
+    stamp = @snapshot.stamps[path]
     if entry.state.contents is not :folder and stamp.hard_links > 1 {
-      first_name = first_names.get_or_insert(stamp.id, path)
+      first_name = @first_names.get_or_insert(stamp.id, path)
       if first_name != path {
-        file_details.make_hard_link_in(to, first_name, path)
+        file_details.make_hard_link_in(@top, first_name, path)
         continue
       }
     }
 
     match entry.state.contents {
-      :folder => if not path.is_empty() { to.make_folders(path, mode: 0o700, durable: false) }
-      :file(_) => copy_file(from, to, path, entry)
-      :link(target) => make_link(to, path, target, entry)
+      :folder => {
+        to.make_folders(name, mode: 0o700, durable: false)
+        @fill(from.subfolder(name), to.subfolder(name), path)
+      }
+      :file(_) => {
+        file = to.create_new(name, replacing: none, mode: 0o600)
+        from.open(name).read_with(chunk => file.add(chunk))
+        finish(file, file.handle, path, entry)
+        file.close()
+      }
+      :link(target) => make_link(to, name, target, path, entry)
       :special => panic("a folder with a special file is refused before it's copied")
     }
   }
 
-  // Folders are finished last, and from the inside out. Filling one moves its time, its mode may
-  // keep us out, and its default access list would spread to what's made in it.
-  for path in reverse snapshot.entries.keys() {
-    entry = snapshot.entries[path]
-    if entry.state.contents is not :folder { continue }
-    if path.is_empty() {
-      finish(to, path, to.handle, entry)
-    } else {
-      finish(to, path, to.subfolder(path).handle, entry)
-    }
-  }
-}
-
-fn copy_file(from: io.Folder, to: io.Folder, path: Str, entry: Entry) {
-  file = to.create_new(path, replacing: none, mode: 0o600)
-  from.open(path).read_with(chunk => file.add(chunk))
-  finish(to, path, file.handle, entry)
-  file.close()
+  // A folder is finished last. Filling it moves its time, its mode may keep us out, and its default
+  // access list would spread to what's made in it.
+  finish(to, to.handle, folder_path, @snapshot.entries[folder_path])
 }
 
 // The target is kept byte for byte, which `file_details.make_symlink_below` wouldn't do for a/../b.
-fn make_link(to: io.Folder, path: Str, target: Str, entry: Entry) {
-  to.with_parent(path, (parent, name) => {
-    (target_bytes, name_bytes) = (system.raw_name_bytes(target), system.raw_name_bytes(name))
-    if FileControl.any_link_in(target_bytes, parent.handle, name_bytes) is :failed(reason) {
-      fail parent.error(name, reason)
-    }
-  })
+fn make_link(parent: io.Folder, name: Str, target: Str, path: Str, entry: Entry) {
+  (target_bytes, name_bytes) = (system.raw_name_bytes(target), system.raw_name_bytes(name))
+  if FileControl.any_link_in(target_bytes, parent.handle, name_bytes) is :failed(reason) {
+    fail parent.error(name, reason)
+  }
 
-  set_owner(to, path, entry)
-  file_details.set_metadata(to, path, modified: entry.modified)
+  set_owner(parent, name, path, entry)
+  file_details.set_metadata(parent, name, modified: entry.modified)
 }
 
 // The owner comes first, since setting it clears set-ID bits and capabilities. The mode comes after
 // the attributes, since it may forbid writing them.
-fn finish(to: io.Folder, path: Str, handle: system.OpenFile, entry: Entry) {
-  set_owner(to, path, entry)
+fn finish(opened: any file_details.Opened, handle: system.OpenFile, path: Str, entry: Entry) {
+  set_owner(opened, "", path, entry)
   for attribute in entry.state.attributes {
     if FileControl.set_attribute(handle, attribute.name, attribute.value) is :failed(reason) {
-      fail to.error(path, reason)
+      fail io.Error { path: "{path} (copying its attribute {attribute.name})", reason }
     }
   }
 
-  file_details.set_metadata(to, path, mode: entry.state.mode, modified: entry.modified)
+  file_details.set_metadata(opened, mode: entry.state.mode, modified: entry.modified)
 }
 
-fn set_owner(to: io.Folder, path: Str, entry: Entry) {
+fn set_owner(opened: any file_details.Opened, name: Str, path: Str, entry: Entry) {
+  (user, group) = (entry.state.user, entry.state.group)
   file_details.set_metadata(
-    to,
-    path,
-    user: entry.state.user,
-    group: entry.state.group,
+    opened,
+    name,
+    user: user,
+    group: group,
   ) catch io.Error { reason: :denied, .. } {
     fail OwnerNotKept { path }
   }

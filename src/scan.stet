@@ -1,11 +1,10 @@
 // Reads a folder from the disk. No link below it is followed.
 import file_details
-import file_trees
 import io
 import sha256 { Sha256 }
 import system
 import unix { Metadata }
-import ./snapshots { Attribute, Contents, Digest, Entry, FileId, Snapshot, Stamp, State }
+import ./snapshots { Attribute, Contents, Digest, Entry, FileId, Snapshot, Stamp, State, path_of }
 
 // The system labels a file by where it is, so a copy's label would never match.
 const selinux_label = "security.selinux"
@@ -15,9 +14,9 @@ pub fn snapshot(folder: Path) -> Snapshot {
   var found = Snapshot {}
 
   // The stamp is from before the contents are read, so a write during the read outdates it.
-  each_path(top, (path, metadata) => {
+  each_path(top, (parent, name, path, metadata) => {
     found.stamps[path] = stamp_of(metadata)
-    found.entries[path] = read_entry(top, path, metadata)
+    found.entries[path] = read_entry(parent, name, metadata)
   })
 
   found
@@ -27,7 +26,7 @@ pub fn snapshot(folder: Path) -> Snapshot {
 pub fn stamps(folder: Path) -> Map<Text, Stamp> {
   top = io.Folder.open_to_read(folder)
   var found = Map<Text, Stamp>()
-  each_path(top, (path, metadata) => { found[path] = stamp_of(metadata) })
+  each_path(top, (_, _, path, metadata) => { found[path] = stamp_of(metadata) })
   found
 }
 
@@ -36,37 +35,44 @@ pub fn stamp_of(metadata: Metadata) -> Stamp {
   Stamp { id, hard_links: metadata.links, changed: metadata.changed }
 }
 
-// Visits the folder itself, and then all that's below it.
-fn each_path(top: io.Folder, visit: fn(Str, Metadata) fails io.Error) {
-  visit("", file_details.metadata_of(top))
-  file_trees.walk_in(top, entry => {
-    if entry.event is :failed(reason) { fail file_trees.error_at(entry, reason) }
-    if entry.event is :found(_) and file_trees.metadata_of(entry) is some(metadata) {
-      visit(system.decode_file_name(entry.relative_path), metadata)
-    }
-
-    :enter
-  })
+// Calls `visit` with the folder that holds an entry, its name there, its path and its metadata.
+// The top folder comes first, with "" for both its name and its path.
+fn each_path(top: io.Folder, visit: fn(io.Folder, Str, Str, Metadata) fails io.Error) {
+  visit(top, "", "", file_details.metadata_of(top))
+  each_path_below(top, "", visit)
 }
 
-fn read_entry(top: io.Folder, path: Str, metadata: Metadata) -> Entry {
+fn each_path_below(
+  folder: io.Folder,
+  folder_path: Str,
+  visit: fn(io.Folder, Str, Str, Metadata) fails io.Error,
+) {
+  for name in folder.list_names() {
+    metadata = file_details.metadata_in(folder, name) else continue  // It has just been removed.
+    path = path_of(folder_path, name)
+    visit(folder, name, path, metadata)
+    if metadata.kind is :folder { each_path_below(folder.subfolder(name), path, visit) }
+  }
+}
+
+fn read_entry(parent: io.Folder, name: Str, metadata: Metadata) -> Entry {
   var attributes = List<Attribute>()
   contents: Contents = match metadata.kind {
     :file => {
-      file = top.open(path)
+      file = parent.open(name)
       attributes = attributes_of(file.handle, file.name)
       :file(digest_of(file))
     }
     :folder => {
-      attributes = if path.is_empty() {
-        attributes_of(top.handle, top.name)
+      attributes = if name.is_empty() {
+        attributes_of(parent.handle, parent.name)
       } else {
-        attributes_of(top.subfolder(path).handle, top.name_of(path))
+        attributes_of(parent.subfolder(name).handle, parent.name_of(name))
       }
 
       :folder
     }
-    :link => :link(system.decode_file_name(file_details.link_target_in(top, path)))
+    :link => :link(system.decode_file_name(file_details.link_target_in(parent, name)))
     :pipe | :socket | :char_device | :block_device | :unknown => :special
   }
 
