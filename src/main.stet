@@ -11,7 +11,7 @@ import ./report
 import ./scopes { Scope }
 import ./stages { TempFolderInside }
 import ./wording
-import ./workflow { CopyDiffers, FolderInUse, Job, Outcome }
+import ./workflow { CopyDiffers, CopyUnreadable, FolderInUse, Job, Outcome }
 
 // Nothing is started except by the workflow, whose claims say when.
 claim never uses Launcher except [workflow.run]
@@ -59,6 +59,7 @@ fn run(job: Job) -> u8 {
   outcome = workflow.run(job) catch e {
     return report_trouble(match e {
       io.Error(cause) => "{cause}"
+      CopyUnreadable(left) => "the rehearsal {wording.of_ending(left.ending)}, and its copy couldn't be read afterward: {left.cause}"
       FolderInUse(_) => "another run has locked the folder"
       TempFolderInside(_) => "the temporary folder is inside the folder, so set TMPDIR to another"
       OwnerNotKept(lost) => "a copy of {wording.of_path(lost.path)} can't have its owner and group, so run this as its owner or as root"

@@ -21,6 +21,11 @@ pub type Stage {
 
 pub data TempFolderInside {}
 
+// A stage that was inside the folder would be a change to it, and a part of its own copy.
+pub fn check_apart_from(original: Path) {
+  if io.is_within(io.temp_folder(), original) { fail TempFolderInside {} }
+}
+
 // Sets a stage up, calls `work`, and removes the stage.
 pub fn with_stage<T: Owned, E>(
   original: Path,
@@ -28,8 +33,6 @@ pub fn with_stage<T: Owned, E>(
   script: Script,
   work: fn(Stage) -> T fails E | io.Error,
 ) -> T {
-  if io.is_within(io.temp_folder(), original) { fail TempFolderInside {} }
-
   io.with_temp_folder(root => {
     outcome = work(set_up(root, original, snapshot, script)) catch e {
       allow_removal(root)

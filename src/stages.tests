@@ -58,6 +58,7 @@ test "the stage is removed, even with locked folders or after a failure" {
 }
 
 test "the stage can't be inside the folder" {
+  check_apart_from("data")
   Env.vars["TMPDIR"] = "/here/data/logs"
-  expect on_stage("bin/tidy.sh", _ => {}) fails TempFolderInside {}
+  expect check_apart_from("data") fails TempFolderInside {}
 }

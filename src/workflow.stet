@@ -30,6 +30,7 @@ pub type Outcome =
 
 pub data FolderInUse {}
 pub data CopyDiffers { path: Text }
+pub data CopyUnreadable { ending: Ending, cause: io.Error }
 
 pub fn run(job: Job) -> Outcome {
   claim before rehearse(_, start) { hazards.is_enclosed(start.folder) }
@@ -50,6 +51,7 @@ pub fn run(job: Job) -> Outcome {
   // Whoever is told that the real run wasn't started can rely on it.
   claim if fails or result is :refused(_) | :only_rehearsed { run_for_real never called }
 
+  stages.check_apart_from(job.folder)
   _lock = lock(job.folder)
   start = Start { script: scripts.load(job.script), folder: scan.snapshot(job.folder) }
   var objections = gate.objections_to_start(start, job.arguments, spellings_of(job.folder))
@@ -61,7 +63,7 @@ pub fn run(job: Job) -> Outcome {
   objections = gate.objections_to_rehearsal(rehearsal, job.limits)
   if objections.is_empty() and not job.rehearse_only { io.write_stdout(report.real_run_heading) }
 
-  // Even a rehearsal that's refused may have reached the original, so this look is always taken.
+  // Even a rehearsal that's refused may have reached the original, so it gets this look too.
   // Nothing may be printed between it and the real run, since a print can wait for any time.
   objections.append(gate.objections_to_present(start, look_again(job)))
   if not objections.is_empty() { return :refused(objections) }
@@ -96,7 +98,11 @@ fn rehearse(job: Job, start: Start) -> Rehearsal {
     // The original is locked during the real run, so a script that minds that has to mind it now.
     _lock = lock(stage.folder)
     ending = launcher.run(stage.program, job.arguments, stage.folder)
-    Rehearsal { run: examine(stage.folder, start, ending), strays: stage.stray_changes() }
+    trial = examine(stage.folder, start, ending) catch cause {
+      fail CopyUnreadable { ending, cause }
+    }
+
+    Rehearsal { run: trial, strays: stage.stray_changes() }
   })
 }
 

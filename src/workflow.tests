@@ -214,3 +214,14 @@ test "that test reaches the last disk call" {
   expect run_script(job, [:remove("a")], [:remove("a")]) is :matched
   expect not Fs.failing_calls.is_empty()
 }
+
+test "a rehearsal that can't be checked isn't followed by a real run" {
+  expect run_script(sample_job(), [:lock_out("a")], []) fails CopyUnreadable { .. }
+  expect real_runs() == 0 and io.list_names("/tmp") == []
+}
+
+test "a folder that holds the temporary one is turned down before any of it is read" {
+  Env.vars["TMPDIR"] = "/here/data/logs"
+  expect run_script(sample_job(), [], []) fails stages.TempFolderInside {}
+  expect Disk.open never called
+}

@@ -64,3 +64,8 @@ expect_refusal "REFUSED" data bin/job --scope .
 begin "a temporary folder inside the folder" ''
 TMPDIR=$here/data/logs expect_exit 2 data bin/job
 expect_text "set TMPDIR"
+
+begin "a script that removes the folder itself" 'rm -r ../data'
+expect_exit 2 data bin/job $anything
+expect_text "its copy couldn't be read afterward"
+[ -e data/a ] || fail "the real run happened"
