@@ -1,7 +1,7 @@
 // Rehearses a script, judges it, runs it for real and compares the two runs.
 import io
 import tasks
-import ./changes { Changes, classify }
+import ./changes { Changes, classify, describes }
 import ./differences
 import ./gate { Objection, Present, Rehearsal, Run, Start }
 import ./hazards
@@ -10,7 +10,7 @@ import ./limits { Limits }
 import ./report
 import ./scan
 import ./scripts
-import ./stages
+import ./stages { Stage }
 import ./surprises { Surprise }
 
 pub data Job {
@@ -89,21 +89,31 @@ fn spellings_of(folder: Path) -> List<Text> {
 }
 
 fn rehearse(job: Job, start: Start) -> Rehearsal {
-  stages.with_stage(job.folder, start.folder, start.script, stage => {
-    copied = scan.snapshot(stage.folder)
-    if differences.between(start.folder.entries, copied.entries).first() is some(path) {
-      fail CopyDiffers { path }
-    }
+  stages.with_stage(job.folder, start.folder, start.script, stage => rehearse_on(stage, job, start))
+}
 
-    // The original is locked during the real run, so a script that minds that has to mind it now.
-    _lock = lock(stage.folder)
-    ending = launcher.run(stage.program, job.arguments, stage.folder)
-    trial = examine(stage.folder, start, ending) catch cause {
-      fail CopyUnreadable { ending, cause }
-    }
+fn rehearse_on(stage: Stage, job: Job, start: Start) -> Rehearsal {
+  // The rehearsal really begins from the starting state, and its own ending is the one judged.
+  claim before launcher.run(_, _, folder) {
+    last scan.snapshot(folder) returned copied
+      and every path: Text { copied.entries.get(path) == start.folder.entries.get(path) }
+  }
 
-    Rehearsal { run: trial, strays: stage.stray_changes() }
-  })
+  claim if succeeds {
+    last launcher.run returned ending and result.run.ending == ending
+  }
+
+  copied = scan.snapshot(stage.folder)
+  if differences.between(start.folder.entries, copied.entries).first() is some(path) {
+    fail CopyDiffers { path }
+  }
+
+  // The original is locked during the real run, so a script that minds that has to mind it now.
+  _lock = lock(stage.folder)
+  ending = launcher.run(stage.program, job.arguments, stage.folder)
+  trial = examine(stage.folder, start, ending) catch cause { fail CopyUnreadable { ending, cause } }
+
+  Rehearsal { run: trial, strays: stage.stray_changes() }
 }
 
 // Reading the contents can take minutes. The stamps come last, to catch what changed meanwhile.
@@ -125,6 +135,12 @@ fn run_for_real(job: Job, start: Start, rehearsed: Changes) -> Outcome {
 }
 
 fn examine(folder: Path, start: Start, ending: Ending) -> Run {
+  claim if succeeds {
+    last scan.snapshot(folder) returned left
+      and describes(result.changes, start.folder.entries, left.entries)
+      and result.hazards.is_empty() == hazards.is_enclosed(left)
+  }
+
   left = scan.snapshot(folder)
   Run { ending, changes: classify(start.folder.entries, left.entries), hazards: hazards.find(left) }
 }
