@@ -4,6 +4,7 @@
 - **Should "scripts must use relative paths" be enforced by the kernel?** It's taken as a duty of the script's author. The wrapper catches the likely slips, but it isn't a sandbox.
 - **What does a limit that isn't stated mean?** It's taken as 0, and no stated scope as no path, so a forgotten option refuses a run and never allows one.
 - **Is a new modification time alone a change?** For a file it's taken as an edit, since retention scripts go by those times.
+- **What if the copy can't have a file's owner, as when the two developers share a folder?** The run stops, since a rehearsal with other permissions could pass where the real run fails halfway. Such a folder needs root.
 
 ## Rules that must always hold
 1. The real run never starts if the rehearsal failed.
@@ -13,3 +14,23 @@
 5. Each changed path is classified exactly once, and an unchanged path never is.
 6. Every difference between the rehearsal's changes and the real run's is reported as a surprise.
 7. Rehearsing a script that uses relative paths leaves the original folder as it was.
+
+## Other rules
+- An edit is a new kind, contents, link target, mode, owner, access list or extended attribute, or a new modification time for anything but a folder. SELinux labels are ignored.
+- A rename is a path that's gone and a new path that match in all of those, including the time. So a file that's moved and changed is a deletion and an addition, and a move over another file is a deletion and an edit.
+- Among identical files, renames are paired by name first, and then in order of their paths.
+- Folders and links count toward the limits as files do. Moving a folder is one rename for it and one for each path in it.
+- Both ends of a rename have to be in the scope. Only `--scope .` covers the folder's own mode and owner.
+- A scope pattern can't be absolute, have `..` in it or begin with `!`. An option other than `--scope` can't be given twice.
+- Two runs are compared without their modification times.
+- A link leads outside if it's absolute, even to a place in the folder, or if it climbs out and back in. So does a hard link whose file has a name elsewhere. A link that dangles inside the folder is fine.
+- A loop of links, a pipe, a socket and a device are refused too. All of these are looked for before the rehearsal and after it, and one that the real run leaves is a surprise.
+- A disk that's mounted inside the folder counts as part of it.
+- Any change to the original counts against the starting state, even one that was undone or is outside the scope. Files outside the folder that the script reads aren't watched.
+- The rehearsal runs a copy of the script, so a helper that's beside it and outside the folder isn't there. The rehearsal is refused if it writes outside the folder by a relative path, but a deletion there finds nothing to delete, and can't be seen.
+- The folder's absolute path is refused even in a comment of the script.
+- A run fails if it exits with a code other than 0, is killed, asks at the terminal, or leaves a process running for 2 seconds after it ends. That process is killed. There's no time limit.
+- The folder is locked with flock throughout, and a second run on it stops with exit code 2. A run on a folder above or below it isn't kept out.
+- SIGINT, SIGTERM or SIGHUP stops the script, which gets 10 seconds to clean up. The copy is removed, what a real run had done is reported, and the program ends by that signal. A second Ctrl-C or SIGKILL leaves the copy behind.
+- The report and the script's own output share standard output. If the rehearsal's report can't be written, the real run isn't started.
+- A path in the report is quoted if it has a space, a quote or a backslash, and what can't be printed is shown as `\xhh`.
