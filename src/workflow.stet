@@ -150,6 +150,12 @@ fn conclude(rehearsed: Changes, real: Run) -> Outcome {
     == (real.ending is :succeeded
       and real.hazards.is_empty()
       and every path: Text { rehearsed.get(path) == real.changes.get(path) })
+  claim if result is :surprised(_, listed) {
+    every path: Text {
+      listed.any(surprise => surprise.path == path)
+        == (rehearsed.get(path) != real.changes.get(path))
+    }
+  }
 
   found = surprises.compare(rehearsed, real.changes)
   if real.ending is :succeeded and real.hazards.is_empty() and found.is_empty() { return :matched }
