@@ -40,14 +40,28 @@ begin "an absolute path that can't be seen beforehand" 'rm "$HIDDEN/a"'
 HIDDEN=$here/data expect_exit 1 data bin/job $anything
 expect_text "! a has changed in the original"
 
-begin "a script that goes up and back" 'rm ../data/a'
+# These scripts climb by a variable, so there's nothing in their text to give them away.
+export UP=..
+
+begin "a script that goes up and back" 'rm "$UP/data/a"'
 expect_refusal "1 deletion" data bin/job --scope .
 
-begin "a script that writes beside the folder" 'mv a ../moved'
+begin "a script that writes beside the folder" 'mv a "$UP/moved"'
 expect_refusal "would change $here/moved" data bin/job $anything
 [ ! -e moved ] || fail "it wrote outside the folder"
 
-begin "a script that finds the folder from its own place" 'cd "$(dirname "$0")/../data"; rm a'
+# README.md warns of this. The copy has no neighbors, so the rehearsal finds nothing to change.
+begin "a script that changes what's already beside the folder" 'cd "$(dirname "$PWD")"
+rm -f gone
+if [ -e edited ]; then echo more >> edited; fi'
+touch gone edited
+expect_exit 0 data bin/job --rehearse-only
+[ -e gone ] && [ ! -s edited ] || fail "the rehearsal reached outside"
+expect_exit 0 data bin/job
+expect_text "The rehearsal changed nothing."
+[ ! -e gone ] && [ -s edited ] || fail "README.md says that the real run reaches outside"
+
+begin "a script that finds the folder from its own place" 'cd "$(dirname "$0")/$UP/data"; rm a'
 expect_refusal "1 deletion" data bin/job --scope .
 expect_exit 0 data bin/job $anything
 
@@ -65,7 +79,7 @@ begin "a temporary folder inside the folder" ''
 TMPDIR=$here/data/logs expect_exit 2 data bin/job
 expect_text "set TMPDIR"
 
-begin "a script that removes the folder itself" 'rm -r ../data'
+begin "a script that removes the folder itself" 'rm -r "$UP/data"'
 expect_exit 2 data bin/job $anything
 expect_text "its copy couldn't be read afterward"
 [ -e data/a ] || fail "the real run happened"
