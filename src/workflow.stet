@@ -3,6 +3,7 @@ import io
 import tasks
 import ./changes { Changes, classify, describes }
 import ./differences
+import ./dots
 import ./gate { Objection, Present, Rehearsal, Run, Start }
 import ./hazards
 import ./launcher { Ending, Launcher }
@@ -34,6 +35,11 @@ pub data CopyUnreadable { ending: Ending, cause: io.Error }
 
 pub fn run(job: Job) -> Outcome {
   claim before rehearse(_, start) { hazards.is_enclosed(start.folder) }
+
+  // No run, rehearsed or real, has two dots in its arguments or in the script as it was last read.
+  claim before launcher.run(_, arguments, _) {
+    last scripts.load returned script and dots.may_run(script.bytes, arguments)
+  }
 
   // The rehearsal passed, and a look that was taken after it found its starting state unchanged.
   claim before run_for_real(_, start, _) {

@@ -4,6 +4,7 @@ import file_details
 import system { FakeDisk, FakeEnv, FakeLog, FakeStdout }
 import unix { FakeProcess }
 import ./scopes { Scope }
+import ./wording
 
 type Move =
   | write(path: Text, contents: Text)
@@ -147,6 +148,55 @@ test "a link that leads outside is refused, whether it was there or the script m
   file_details.make_symlink("../x", "data/out")
   expect_refusal(sample_job(), [], "! {reason}")
   expect Stdout.out.is_empty()  // It wasn't even rehearsed.
+}
+
+// Generated texts are made of these, so that dots meet every kind of neighbor.
+table Piece  | text: Str {
+  two_dots   | ".."
+  dot        | "."
+  slash      | "/"
+  space      | " "
+  newline    | "\n"
+  dash       | "-"
+  letter     | "x"
+  digit      | "7"
+  underscore | "_"
+  accented   | "é"
+}
+
+// A model of the rule: two dots count if they're a whole word, where dots are part of words.
+fn has_word_of_two_dots(text: Str) -> Bool {
+  word_bytes = "abcdefghijklmnopqrstuvwxyzABCDEFGHIJKLMNOPQRSTUVWXYZ0123456789_.".bytes
+  text.bytes.split_where(byte => not word_bytes.has(byte)).any(word => word == "..")
+}
+
+test "two dots are refused wherever they count, and nowhere else" (
+  has_shebang: Bool,
+  body: List<Piece>,
+  words: List<List<Piece>>,
+  rehearse_only: Bool,
+) {
+  script = (if has_shebang { "#!" } else { "" }) + body.map(piece => piece.text).join("")
+  arguments = words.map(word => word.map(piece => piece.text).join(""))
+  Fs.files["tidy.sh"] = script.bytes
+
+  var places = List<Text>()
+  for index, line in script.lines() {
+    if has_shebang and has_word_of_two_dots(line) { places.push("line {index + 1} of the script") }
+  }
+
+  for argument in arguments {
+    if has_word_of_two_dots(argument) { places.push("the argument {wording.of_path(argument)}") }
+  }
+
+  job = Job { ..sample_job(), arguments, rehearse_only }
+  if places.is_empty() {
+    expect verdict(job, [:remove("a")]).starts_with("OK.")
+  } else {
+    reasons = places.map(place => "! {place} has .., which could lead outside the folder")
+    expect_refusal(job, [:remove("a")], reasons.join("\n"))
+    expect Stdout.out.is_empty()  // It wasn't even rehearsed.
+  }
 }
 
 test "the real run doesn't start if the rehearsal's report is lost" {
