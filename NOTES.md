@@ -1,10 +1,7 @@
 # Notes
 
 ## Open questions
-- **Should "scripts must use relative paths" be enforced by the kernel?** It's taken as a duty of the script's author. The wrapper catches the likely slips, but it isn't a sandbox.
-- **What does a limit that isn't stated mean?** It's taken as 0, and no stated scope as no path, so a forgotten option refuses a run and never allows one.
-- **Is a new modification time alone a change?** For a file it's taken as an edit, since retention scripts go by those times.
-- **What if the copy can't have a file's owner, as when the two developers share a folder?** The run stops, since a rehearsal with other permissions could pass where the real run fails halfway. Such a folder needs root.
+None.
 
 ## Rules that must always hold
 1. The real run never starts if the rehearsal failed.
@@ -14,6 +11,7 @@
 5. Each changed path is classified exactly once, and an unchanged path never is.
 6. Every difference between the rehearsal's changes and the real run's is reported as a surprise.
 7. Rehearsing a script that uses relative paths leaves the original folder as it was.
+8. A script or an argument with two dots that count, as README.md defines them, never gets a run, rehearsed or real.
 
 ## Other rules
 - An edit is a new kind, contents, link target, mode, owner, access list or extended attribute, or a new modification time for anything but a folder. SELinux labels are ignored.
@@ -27,7 +25,8 @@
 - A loop of links, a pipe, a socket and a device are refused too. All of these are looked for before the rehearsal and after it, and one that the real run leaves is a surprise.
 - A disk that's mounted inside the folder counts as part of it.
 - Any change to the original counts against the starting state, even one that was undone or is outside the scope. Files outside the folder that the script reads aren't watched.
-- The rehearsal runs a copy of the script, so a helper that's beside it and outside the folder isn't there. The rehearsal is refused if it writes outside the folder by a relative path, but a deletion there finds nothing to delete, and can't be seen.
+- The rehearsal runs a copy of the script, so a helper that's beside it and outside the folder isn't there. A script that climbs out without two dots that count is refused if its rehearsal changes anything around the copy.
+- Two dots are reported after any other reasons for a refusal: once for each such line of the script, counted from 1, and then once for each such argument, in order. Only a line feed ends a line. If the folder or the script can't be read or locked, that comes first, with exit code 2.
 - The folder's absolute path is refused even in a comment of the script.
 - A run fails if it exits with a code other than 0, is killed, asks at the terminal, or leaves a process running for 2 seconds after it ends. That process is killed. There's no time limit.
 - The folder is locked with flock throughout, and a second run on it stops with exit code 2. A run on a folder above or below it isn't kept out.

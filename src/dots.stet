@@ -25,6 +25,27 @@ pub spec fn may_run(script: [u8], arguments: [Text]) -> Bool {
     and every argument in arguments { has_none(system.raw_name_bytes(argument)) }
 }
 
+// Returns the numbers of the lines that have two dots that count, starting from 1.
+fn lines_in(text: [u8]) -> List<Int> {
+  claim result.is_empty() == has_none(text)
+
+  var found = List<Int>(), line = 1
+  for at, byte in text {
+    if byte == '\n' { line += 1 }
+    if count_at(text, at) and found.last() != line { found.push(line) }
+  }
+
+  found
+}
+
+pub fn lines_in_script(script: [u8]) -> List<Int> {
+  if script.starts_with("#!") { lines_in(script) } else { [] }
+}
+
+pub fn are_in_argument(argument: Str) -> Bool {
+  not lines_in(system.raw_name_bytes(argument)).is_empty()
+}
+
 // The rule lets no path through that has .. as one of its names.
 pub proof fn no_path_climbs(path: [u8], at: Size) {
   require at + 2 <= path.size and path[at] == '.' and path[at + 1] == '.'

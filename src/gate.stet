@@ -2,6 +2,7 @@
 import system
 import ./changes { Changes }
 import ./differences
+import ./dots
 import ./hazards { Hazard }
 import ./launcher { Ending }
 import ./limits { Breach, Limits }
@@ -24,6 +25,8 @@ pub type Objection =
   | hazard(Hazard)
   | script_names_folder(spelling: Text)
   | argument_names_folder(argument: Text)
+  | script_has_dots(line: Int)
+  | argument_has_dots(argument: Text)
   | rehearsal_failed(Ending)
   | breach(Breach)
   | made_hazard(Hazard)
@@ -35,15 +38,22 @@ pub type Objection =
 // original.
 pub fn objections_to_start(start: Start, arguments: [Text], spellings: [Text]) -> List<Objection> {
   claim if result.is_empty() { hazards.is_enclosed(start.folder) }
+  claim result.any(objection => objection is :script_has_dots(_) | :argument_has_dots(_))
+    == not dots.may_run(start.script.bytes, arguments)
 
   in_script = spellings.filter(spelling => scripts.mentions(start.script.bytes, spelling))
   in_arguments = arguments.filter(argument => {
     spellings.any(spelling => scripts.mentions(system.raw_name_bytes(argument), spelling))
   })
 
+  dotted_lines = dots.lines_in_script(start.script.bytes)
+  dotted_arguments = arguments.filter(argument => dots.are_in_argument(argument))
+
   hazards.find(start.folder).map(hazard => Objection.hazard(hazard))
     + in_script.map(spelling => Objection.script_names_folder(spelling))
     + in_arguments.map(argument => Objection.argument_names_folder(argument))
+    + dotted_lines.map(line => Objection.script_has_dots(line))
+    + dotted_arguments.map(argument => Objection.argument_has_dots(argument))
 }
 
 pub spec fn has_passed(rehearsal: Rehearsal, limits: Limits) -> Bool {

@@ -25,6 +25,21 @@ test "a script isn't rehearsed if it could reach the original" {
   expect objections_to_start(start, [], spellings) == [:hazard(:link_leads_outside("a", "/etc"))]
 }
 
+test "two dots come after the other reasons, by line and then by argument" {
+  var start = start_with("#!/bin/sh\nrm /data/a ../b ../c\n\ncd ..")
+  start.folder.entries["a"] = entry(:link("/etc"))
+  expect objections_to_start(start, ["..", "/data/..", "a", ".."], ["/data"]) == [
+    :hazard(:link_leads_outside("a", "/etc")),
+    :script_names_folder("/data"),
+    :argument_names_folder("/data/.."),
+    :script_has_dots(2),
+    :script_has_dots(4),
+    :argument_has_dots(".."),
+    :argument_has_dots("/data/.."),
+    :argument_has_dots(".."),
+  ]
+}
+
 test "every objection to a rehearsal is listed" {
   deletion = changes.classify(tree([("a", file("a"))]), tree([]))
   run = Run { ending: :exited(1), changes: deletion, hazards: [:special_file("p")] }

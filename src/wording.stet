@@ -116,6 +116,10 @@ pub fn of_objection(objection: Objection) -> Text {
     :script_names_folder(path) => "the script names {of_path(path)}, but has to use relative paths"
     :argument_names_folder(argument) =>
       "the argument {of_path(argument)} has to use a relative path"
+    :script_has_dots(line) =>
+      "line {line} of the script has .., which could lead outside the folder"
+    :argument_has_dots(argument) =>
+      "the argument {of_path(argument)} has .., which could lead outside the folder"
     :rehearsal_failed(ending) => "the rehearsal {of_ending(ending)}"
     :breach(breach) => of_breach(breach)
     :made_hazard(hazard) => "after the rehearsal, {of_hazard(hazard)}"
