@@ -1,5 +1,6 @@
 // These tests run the real main on a simulated machine. The scripts in test/ use real processes.
-import server/scenarios { CommandResult, run_command }
+import sim
+import server/scenarios { CommandResult, run_command, write_file }
 
 fn with_tool(scene: fn()) {
   scenarios.run(main, autostart: false, files: [("data/a", "a"), ("plain.sh", "")], scene)
@@ -31,5 +32,31 @@ test "a folder or a script that can't be used exits with 2" with scenarios {
 
     result = run_command("data plain.sh")
     expect result.exit_code == 2 and result.stderr.contains("has to be executable")
+  })
+}
+
+// Stands in for any script, by printing the file that it was started from.
+fn print_own_text(program: Str) -> u8 {
+  io.write_stdout(io.read(system.any_path(program))) catch _ { return 1 }
+  0
+}
+
+test "a script in the folder that gains two dots at any moment isn't rehearsed with them"
+    with scenarios {
+  files = [("data/job", "#!/bin/sh\n".bytes)]
+  scenarios.run(main, autostart: false, files: files, other_programs: print_own_text, () => {
+    scenarios.main_host().edit_disk(disk => { disk.fixed_mode = 0o755 })
+    operation = each(1..=200)
+    (result, edit_made) = sim.pause_at_file_operation(
+      operation,
+      1m,
+      () => run_command("data data/job --rehearse-only"),
+      _ => write_file("data/job", "#!/bin/sh\nrm ../x\n"),
+    )
+
+    expect not result.stdout.contains("rm ../x")
+    if operation == 200 {
+      expect edit_made is none and result.exit_code == 0 and result.stdout.contains("#!/bin/sh")
+    }
   })
 }
