@@ -55,6 +55,10 @@ test "a script in the folder that gains two dots at any moment isn't rehearsed w
     )
 
     expect not result.stdout.contains("rm ../x")
+    if result.exit_code == 1 and not result.stdout.contains("has changed") {
+      expect result.stdout.contains("! line 2 of the script has ..")
+    }
+
     if operation == 200 {
       expect edit_made is none and result.exit_code == 0 and result.stdout.contains("#!/bin/sh")
     }

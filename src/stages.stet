@@ -14,6 +14,7 @@ import ./snapshots { Snapshot }
 pub type Stage {
   root: Path,
   below_root: Text,  // Where the folder's copy is.
+  program_below_root: Text,
   surroundings: Map<Text, io.Stat>,
   pub readonly folder: Path,
   pub readonly program: Text,
@@ -66,8 +67,13 @@ fn set_up(root: Path, original: Path, snapshot: Snapshot, script: Script) -> Sta
     folder: root.inside(below_root) else panic("a real path other than / has only plain names"),
     program: "{io.real_path(root)}/{program}",
     surroundings: surroundings_of(top, below_root),
+    program_below_root: program,
     below_root,
   }
+}
+
+pub fn Stage.read_program(self) -> List<u8> {
+  io.Folder.open_to_read(@root).read(@program_below_root)
 }
 
 // Returns all that's on the stage, apart from the folder's copy.

@@ -32,6 +32,7 @@ pub type Outcome =
 pub data FolderInUse {}
 pub data CopyDiffers { path: Text }
 pub data CopyUnreadable { ending: Ending, cause: io.Error }
+data CopyHasDots { lines: List<Int> }
 
 pub fn run(job: Job) -> Outcome {
   claim before rehearse(_, start) { hazards.is_enclosed(start.folder) }
@@ -64,7 +65,10 @@ pub fn run(job: Job) -> Outcome {
   if not objections.is_empty() { return :refused(objections) }
 
   io.write_stdout(report.rehearsal_heading)
-  rehearsal = rehearse(job, start)
+  rehearsal = rehearse(job, start) catch CopyHasDots(found) {
+    return :refused(found.lines.map(line => Objection.script_has_dots(line)))
+  }
+
   io.write_stdout(report.of_changes("rehearsal", rehearsal.run.changes))
   objections = gate.objections_to_rehearsal(rehearsal, job.limits)
   if objections.is_empty() and not job.rehearse_only { io.write_stdout(report.real_run_heading) }
@@ -105,6 +109,13 @@ fn rehearse_on(stage: Stage, job: Job, start: Start) -> Rehearsal {
       and every path: Text { copied.entries.get(path) == start.folder.entries.get(path) }
   }
 
+  // The copy of the script that's rehearsed has no two dots either.
+  claim before launcher.run(program, _, _) {
+    program == stage.program
+      and last Stage.read_program(stage) returned bytes
+      and dots.may_run(bytes, [])
+  }
+
   claim if succeeds {
     last launcher.run returned ending and result.run.ending == ending
   }
@@ -113,6 +124,10 @@ fn rehearse_on(stage: Stage, job: Job, start: Start) -> Rehearsal {
   if differences.between(start.folder.entries, copied.entries).first() is some(path) {
     fail CopyDiffers { path }
   }
+
+  // A script in the folder is copied with it, and may have been edited since it was searched.
+  lines = dots.lines_in_script(stage.read_program())
+  if not lines.is_empty() { fail CopyHasDots { lines } }
 
   // The original is locked during the real run, so a script that minds that has to mind it now.
   _lock = lock(stage.folder)
