@@ -92,3 +92,8 @@ OK. The real run made the same changes as the rehearsal.
 END
   expect_neighbors
 done
+
+begin_with_neighbors "a long script" ''
+yes '# ..' | head -n 200000 >> bin/job
+seq -f '! line %.0f of the script has .., which could lead outside the folder' 4 200003 > reasons
+expect_reasons books bin/job < reasons
