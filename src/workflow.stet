@@ -35,6 +35,16 @@ pub data CopyUnreadable { ending: Ending, cause: io.Error }
 data CopyHasDots { lines: List<Int> }
 
 pub fn run(job: Job) -> Outcome {
+  // The starting state is a reading of this job's folder and script, made under the folder's lock.
+  claim before rehearse(given, start) {
+    identical(given, job)
+      and last scripts.load(job.script) returned script
+      and script == start.script
+      and last scan.snapshot(job.folder) returned found
+      and identical(found, start.folder)
+  }
+
+  claim before scan.snapshot(_) { lock(job.folder) returned _ }
   claim before rehearse(_, start) { hazards.is_enclosed(start.folder) }
 
   // No run, rehearsed or real, has two dots in its arguments or in the script as it was last read.
@@ -51,6 +61,10 @@ pub fn run(job: Job) -> Outcome {
       and gate.is_unchanged(start, present)
       and after rehearse returned _ { look_again returned _ }
   }
+
+  // That look is at this job, and no print comes between it and the real run.
+  claim before look_again(given) { identical(given, job) }
+  claim before io.write_stdout(_) { look_again never called }
 
   claim run_for_real.calls.size <= 1
   claim never uses Launcher except [rehearse, run_for_real]
@@ -139,6 +153,17 @@ fn rehearse_on(stage: Stage, job: Job, start: Start) -> Rehearsal {
 
 // Reading the contents can take minutes. The stamps come last, to catch what changed meanwhile.
 fn look_again(job: Job) -> Present {
+  claim if succeeds {
+    last scan.snapshot(job.folder) returned found
+      and identical(result.entries, found.entries)
+      and last scripts.load(job.script) returned script
+      and result.script == script
+      and last scan.stamps(job.folder) returned stamps
+      and identical(result.stamps, stamps)
+  }
+
+  claim before scan.snapshot(_) { scan.stamps never called }
+
   entries = scan.snapshot(job.folder).entries
   script = scripts.load(job.script)
   Present { entries, script, stamps: scan.stamps(job.folder) }

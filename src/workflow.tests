@@ -235,6 +235,19 @@ test "of several runs at once on one folder, only one goes ahead" {
   expect verdicts.any(text => text.starts_with("OK."))
 }
 
+// Each run of the fake script takes a second.
+test "the folder is locked through the rehearsal and the real run, and no longer" {
+  (delay, expected) = each((500ms, "in use"), (1500ms, "in use"), (2500ms, "ran"))
+  job = sample_job()
+  results = tasks.map([0s, delay], wait => {
+    _ = tasks.sleep(wait)
+    _ = verdict(job, []) catch FolderInUse(_) { return "in use" }
+    "ran"
+  })
+
+  expect results == ["ran", expected]
+}
+
 // Each call that reaches the disk fails in turn. The script only ever deletes a.
 test "whichever disk call fails, no run starts that shouldn't, and none is misreported" {
   set_time_limit(120s)
