@@ -21,6 +21,13 @@ pub port Launcher {
 }
 
 pub fn run(program: Str, arguments: [Text], folder: Path) -> Ending {
+  claim before Launcher.run(started, given, place) {
+    started == program and given == arguments and place == folder
+  }
+
+  claim Launcher.run.calls.size == 1
+  claim (result is :succeeded) == (Launcher.run returned :ended(:succeeded))
+
   match Launcher.run(program, arguments, folder) {
     :ended(ending) => ending
     :timed_out | :canceled => :interrupted
@@ -32,6 +39,16 @@ pub data Processes {}
 
 pub Processes is Launcher {
   fn run(self, program: Str, arguments: [Text], folder: Path) -> Launcher.run {
+    // One process is started, as asked, and only its exit code 0 is a success.
+    claim before exec.run(command, options) {
+      identical(command, exec.any_program(program, arguments))
+        and identical(options.folder, some(folder.any_links()))
+    }
+
+    claim exec.run.calls.size == 1
+    claim (result is :ended(:succeeded))
+      == any exec.run returned finished { finished.status is :exited(0) }
+
     // The script gets no input, since two runs couldn't both read it.
     options = exec.Start {
       output: :inherit,

@@ -15,6 +15,7 @@ import ./workflow { CopyDiffers, CopyUnreadable, FolderInUse, Job, Outcome }
 
 // Nothing is started except by the workflow, whose claims say when.
 claim never uses Launcher except [workflow.run]
+claim never uses programs except [Launcher]
 
 // Tries SCRIPT on a private copy of FOLDER. If its changes fit the scope and limits, runs it on
 // FOLDER and checks that it does the same. Put -- before any ARGUMENT that begins with a dash.

@@ -66,8 +66,24 @@ pub fn run(job: Job) -> Outcome {
   claim before look_again(given) { identical(given, job) }
   claim before io.write_stdout(_) { look_again never called }
 
+  // Both runs get the job's arguments.
+  claim before launcher.run(_, arguments, _) { arguments == job.arguments }
+
+  // The rehearsal is one run. The only other is of the script that was last read, in the folder.
+  claim before launcher.run(program, _, folder) {
+    if rehearse returned _ {
+      last scripts.load(job.script) returned script
+        and program == script.location
+        and folder == job.folder
+    } else {
+      launcher.run never called
+    }
+  }
+
+  claim rehearse.calls.size <= 1
   claim run_for_real.calls.size <= 1
   claim never uses Launcher except [rehearse, run_for_real]
+  claim never uses Launcher except [launcher.run]
 
   // Whoever is told that the real run wasn't started can rely on it.
   claim if fails or result is :refused(_) | :only_rehearsed { run_for_real never called }
@@ -170,6 +186,8 @@ fn look_again(job: Job) -> Present {
 }
 
 fn run_for_real(job: Job, start: Start, rehearsed: Changes) -> Outcome {
+  claim launcher.run.calls.size == 1
+
   ending = launcher.run(start.script.location, job.arguments, job.folder)
 
   // After Ctrl-C, it matters most to know how far the script got.

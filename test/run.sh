@@ -44,6 +44,16 @@ begin "arguments, and no input" 'printf "<%s>" "$@" > new; cat >> new'
 echo input | expect_exit 0 data bin/job $anything -- --force 'x y' ''
 [ "$(cat data/new)" = "<--force><x y><>" ] || fail "it got $(cat data/new)"
 
+begin "each run's script, working folder and arguments" 'echo "$0 in $(pwd -P) with $# $*" >> "$SEEN"'
+here=$(pwd -P)
+ln -s job bin/shortcut
+SEEN=$here/seen expect_exit 0 data bin/shortcut one 'two words'
+sed "s|$here/private/[^/]*|STAGE|g" seen > seen.plain
+diff - seen.plain <<END
+STAGE$here/bin/job in STAGE$here/data with 2 one two words
+$here/bin/job in $here/data with 2 one two words
+END
+
 begin "a script that goes by age" 'find logs -type f -mtime +30 -delete'
 touch -d '40 days ago' data/logs/1.log
 expect_exit 0 data bin/job --scope logs --max-deletions 1
