@@ -56,6 +56,22 @@ pub fn objections_to_start(start: Start, arguments: [Text], spellings: [Text]) -
     + dotted_arguments.map(argument => Objection.argument_has_dots(argument))
 }
 
+pub spec fn are_apart(copied: Snapshot, original: Snapshot) -> Bool {
+  every path, stamp in copied.stamps { original.stamps.get(path)?.id != stamp.id }
+}
+
+// Returns a path at which a change to the copy would be a change to the original. Two spellings
+// can name one folder, so this goes by the disk's own numbers.
+pub fn shared_path(copied: Snapshot, original: Snapshot) -> Text? {
+  claim (result is none) == are_apart(copied, original)
+
+  for path, stamp in copied.stamps {
+    if original.stamps.get(path)?.id == stamp.id { return path }
+  }
+
+  none
+}
+
 pub spec fn has_passed(rehearsal: Rehearsal, limits: Limits) -> Bool {
   rehearsal.run.ending is :succeeded
     and limits.allows(rehearsal.run.changes)

@@ -11,11 +11,14 @@ import ./report
 import ./scopes { Scope }
 import ./stages { TempFolderInside }
 import ./wording
-import ./workflow { CopyDiffers, CopyUnreadable, FolderInUse, Job, Outcome }
+import ./workflow { CopyDiffers, CopyIsOriginal, CopyUnreadable, FolderInUse, Job, Outcome }
 
 // Nothing is started except by the workflow, whose claims say when.
 claim never uses Launcher except [workflow.run]
 claim never uses programs except [Launcher]
+
+// Apart from the script's runs, the lock and the stage, files are only read.
+claim never uses files except [files.read, Launcher, workflow.lock, stages.with_stage]
 
 // Tries SCRIPT on a private copy of FOLDER. If its changes fit the scope and limits, runs it on
 // FOLDER and checks that it does the same. Put -- before any ARGUMENT that begins with a dash.
@@ -65,6 +68,7 @@ fn run(job: Job) -> u8 {
       TempFolderInside(_) => "the temporary folder is inside the folder, so set TMPDIR to another"
       OwnerNotKept(lost) => "a copy of {wording.of_path(lost.path)} can't have its owner and group, so run this as its owner or as root"
       CopyDiffers(copied) => "the copy of {wording.of_path(copied.path)} isn't like the original, which is changing or needs TMPDIR on the same kind of disk"
+      CopyIsOriginal(shared) => "the copy of {wording.of_path(shared.path)} can't be told apart from the original, so set TMPDIR to a folder on another disk"
     })
   }
 

@@ -19,11 +19,14 @@ pub type Stage {
   pub readonly folder: Path,
   pub readonly program: Text,
 }
+  claim identical(some(@folder), @root.inside(@below_root))
 
 pub data TempFolderInside {}
 
 // A stage that was inside the folder would be a change to it, and a part of its own copy.
 pub fn check_apart_from(original: Path) {
+  claim if succeeds { io.is_within(_, original) returned false }
+
   if io.is_within(io.temp_folder(), original) { fail TempFolderInside {} }
 }
 
@@ -46,6 +49,10 @@ pub fn with_stage<T: Owned, E>(
 }
 
 fn set_up(root: Path, original: Path, snapshot: Snapshot, script: Script) -> Stage {
+  // The original is only opened to read.
+  claim before io.Folder.open_to_edit(path) { path == root }
+  claim if succeeds { result.root == root }
+
   top = io.Folder.open_to_edit(root)
   below_root = copy io.real_path(original).trim_prefix("/")
   top.make_folders(below_root, durable: false)

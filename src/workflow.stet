@@ -31,6 +31,7 @@ pub type Outcome =
 
 pub data FolderInUse {}
 pub data CopyDiffers { path: Text }
+pub data CopyIsOriginal { path: Text }
 pub data CopyUnreadable { ending: Ending, cause: io.Error }
 data CopyHasDots { lines: List<Int> }
 
@@ -45,6 +46,7 @@ pub fn run(job: Job) -> Outcome {
   }
 
   claim before scan.snapshot(_) { lock(job.folder) returned _ }
+  claim before rehearse(_, _) { stages.check_apart_from(job.folder) returned _ }
   claim before rehearse(_, start) { hazards.is_enclosed(start.folder) }
 
   // No run, rehearsed or real, has two dots in its arguments or in the script as it was last read.
@@ -69,7 +71,8 @@ pub fn run(job: Job) -> Outcome {
   // Both runs get the job's arguments.
   claim before launcher.run(_, arguments, _) { arguments == job.arguments }
 
-  // The rehearsal is one run. The only other is of the script that was last read, in the folder.
+  // The rehearsal is one run, in a copy. The only other is of the script that was last read, in the
+  // job's folder.
   claim before launcher.run(program, _, folder) {
     if rehearse returned _ {
       last scripts.load(job.script) returned script
@@ -77,6 +80,10 @@ pub fn run(job: Job) -> Outcome {
         and folder == job.folder
     } else {
       launcher.run never called
+        and last scan.snapshot(folder) returned copied
+        and any scan.snapshot(read) returned original {
+          read == job.folder and gate.are_apart(copied, original)
+        }
     }
   }
 
@@ -139,6 +146,13 @@ fn rehearse_on(stage: Stage, job: Job, start: Start) -> Rehearsal {
       and every path: Text { copied.entries.get(path) == start.folder.entries.get(path) }
   }
 
+  // It's run on the stage, where no path is the same file or folder as it is in the original.
+  claim before launcher.run(_, _, folder) {
+    folder == stage.folder
+      and last scan.snapshot(folder) returned copied
+      and gate.are_apart(copied, start.folder)
+  }
+
   // The copy of the script that's rehearsed has no two dots either.
   claim before launcher.run(program, _, _) {
     program == stage.program
@@ -154,6 +168,8 @@ fn rehearse_on(stage: Stage, job: Job, start: Start) -> Rehearsal {
   if differences.between(start.folder.entries, copied.entries).first() is some(path) {
     fail CopyDiffers { path }
   }
+
+  if gate.shared_path(copied, start.folder) is some(path) { fail CopyIsOriginal { path } }
 
   // A script in the folder is copied with it, and may have been edited since it was searched.
   lines = dots.lines_in_script(stage.read_program())

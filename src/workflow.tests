@@ -288,3 +288,15 @@ test "a folder that holds the temporary one is turned down before any of it is r
   expect run_script(sample_job(), [], []) fails stages.TempFolderInside {}
   expect Disk.open never called
 }
+
+test "nothing is rehearsed in a copy that's the original, or that shares a file with it" {
+  (job, path) = (sample_job(), each("", "logs/c"))
+  var start = Start { script: scripts.load(job.script), folder: scan.snapshot(job.folder) }
+  with Launcher = FakeScript { rehearsal: [:remove("a")], real: [] } {
+    stages.with_stage(job.folder, copy start.folder, copy start.script, stage => {
+      start.folder.stamps[path] = scan.stamps(stage.folder)[path]
+      expect rehearse_on(stage, job, start) fails CopyIsOriginal { path }
+      expect io.exists("{stage.folder}/a")
+    })
+  }
+}
