@@ -34,10 +34,20 @@ pub type Objection =
   | folder_changed(path: Text)
   | script_changed
 
+pub spec fn names_folder(script: [u8], arguments: [Text], spellings: [Text]) -> Bool {
+  any spelling in spellings {
+    scripts.mentions(script, spelling)
+      or any argument in arguments { scripts.mentions(system.raw_name_bytes(argument), spelling) }
+  }
+}
+
 // `spellings` are the folder's absolute paths. By one of those, a rehearsal would reach the
 // original.
 pub fn objections_to_start(start: Start, arguments: [Text], spellings: [Text]) -> List<Objection> {
-  claim if result.is_empty() { hazards.is_enclosed(start.folder) }
+  claim result.is_empty()
+    == (hazards.is_enclosed(start.folder)
+      and not names_folder(start.script.bytes, arguments, spellings)
+      and dots.may_run(start.script.bytes, arguments))
   claim result.any(objection => objection is :script_has_dots(_) | :argument_has_dots(_))
     == not dots.may_run(start.script.bytes, arguments)
 

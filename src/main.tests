@@ -64,3 +64,25 @@ test "a script in the folder that gains two dots at any moment isn't rehearsed w
     }
   })
 }
+
+test "a script in the folder that gains the folder's path at any moment isn't rehearsed with it"
+    with scenarios {
+  files = [("data/job", "#!/bin/sh\n".bytes)]
+  scenarios.run(main, autostart: false, files: files, other_programs: print_own_text, () => {
+    scenarios.main_host().edit_disk(disk => { disk.fixed_mode = 0o755 })
+    operation = each(1..=200)
+    (result, edit_made) = sim.pause_at_file_operation(
+      operation,
+      1m,
+      () => run_command("data data/job --rehearse-only"),
+      _ => write_file("data/job", "#!/bin/sh\nrm /here/data/x\n"),
+    )
+
+    expect not result.stdout.contains("rm /here/data/x")
+    if operation == 1 {
+      expect result.stdout.contains("! the script names /here/data,")
+    }
+
+    if operation == 200 { expect edit_made is none and result.exit_code == 0 }
+  })
+}

@@ -33,7 +33,7 @@ pub data FolderInUse {}
 pub data CopyDiffers { path: Text }
 pub data CopyIsOriginal { path: Text }
 pub data CopyUnreadable { ending: Ending, cause: io.Error }
-data CopyHasDots { lines: List<Int> }
+data CopyRefused { objections: List<Objection> }
 
 pub fn run(job: Job) -> Outcome {
   // The starting state is a reading of this job's folder and script, made under the folder's lock.
@@ -48,6 +48,12 @@ pub fn run(job: Job) -> Outcome {
   claim before scan.snapshot(_) { lock(job.folder) returned _ }
   claim before rehearse(_, _) { stages.check_apart_from(job.folder) returned _ }
   claim before rehearse(_, start) { hazards.is_enclosed(start.folder) }
+
+  // Neither the script nor an argument spells out the folder's absolute path.
+  claim before rehearse(_, start) {
+    last spellings_of(job.folder) returned spellings
+      and not gate.names_folder(start.script.bytes, job.arguments, spellings)
+  }
 
   // No run, rehearsed or real, has two dots in its arguments or in the script as it was last read.
   claim before launcher.run(_, arguments, _) {
@@ -80,6 +86,9 @@ pub fn run(job: Job) -> Outcome {
         and folder == job.folder
     } else {
       launcher.run never called
+        and last scripts.load(job.script) returned script
+        and last Stage.read_program returned bytes
+        and bytes == script.bytes
         and last scan.snapshot(folder) returned copied
         and any scan.snapshot(read) returned original {
           read == job.folder and gate.are_apart(copied, original)
@@ -102,9 +111,7 @@ pub fn run(job: Job) -> Outcome {
   if not objections.is_empty() { return :refused(objections) }
 
   io.write_stdout(report.rehearsal_heading)
-  rehearsal = rehearse(job, start) catch CopyHasDots(found) {
-    return :refused(found.lines.map(line => Objection.script_has_dots(line)))
-  }
+  rehearsal = rehearse(job, start) catch CopyRefused(found) { return :refused(found.objections) }
 
   io.write_stdout(report.of_changes("rehearsal", rehearsal.run.changes))
   objections = gate.objections_to_rehearsal(rehearsal, job.limits)
@@ -126,6 +133,8 @@ fn lock(folder: Path) -> io.Lock {
 }
 
 fn spellings_of(folder: Path) -> List<Text> {
+  claim if succeeds { last io.real_path(folder) returned real and result.has(real) }
+
   var spellings: List<Text> = [io.real_path(folder)]
   given = folder.display()
   if given.starts_with("/") and given != "/" {
@@ -153,10 +162,11 @@ fn rehearse_on(stage: Stage, job: Job, start: Start) -> Rehearsal {
       and gate.are_apart(copied, start.folder)
   }
 
-  // The copy of the script that's rehearsed has no two dots either.
+  // The copy of the script that's rehearsed is the script, byte for byte, and has no two dots.
   claim before launcher.run(program, _, _) {
     program == stage.program
       and last Stage.read_program(stage) returned bytes
+      and bytes == start.script.bytes
       and dots.may_run(bytes, [])
   }
 
@@ -172,8 +182,10 @@ fn rehearse_on(stage: Stage, job: Job, start: Start) -> Rehearsal {
   if gate.shared_path(copied, start.folder) is some(path) { fail CopyIsOriginal { path } }
 
   // A script in the folder is copied with it, and may have been edited since it was searched.
-  lines = dots.lines_in_script(stage.read_program())
-  if not lines.is_empty() { fail CopyHasDots { lines } }
+  program = stage.read_program()
+  objections = dots.lines_in_script(program).map(line => Objection.script_has_dots(line))
+  if not objections.is_empty() { fail CopyRefused { objections } }
+  if program != start.script.bytes { fail CopyRefused { objections: [:script_changed] } }
 
   // The original is locked during the real run, so a script that minds that has to mind it now.
   _lock = lock(stage.folder)
