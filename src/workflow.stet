@@ -61,9 +61,11 @@ pub fn run(job: Job) -> Outcome {
   }
 
   // The rehearsal passed, and a look that was taken after it found its starting state unchanged.
-  claim before run_for_real(_, start, _) {
+  claim before run_for_real(given, start, rehearsed) {
     not job.rehearse_only
+      and identical(given, job)
       and last rehearse(_, start) returned rehearsal
+      and identical(rehearsed, rehearsal.run.changes)
       and gate.has_passed(rehearsal, job.limits)
       and last look_again returned present
       and gate.is_unchanged(start, present)
@@ -103,6 +105,11 @@ pub fn run(job: Job) -> Outcome {
 
   // Whoever is told that the real run wasn't started can rely on it.
   claim if fails or result is :refused(_) | :only_rehearsed { run_for_real never called }
+
+  // Any other outcome is the real run's own.
+  claim if succeeds and result is not :refused(_) | :only_rehearsed {
+    last run_for_real returned outcome and identical(result, outcome)
+  }
 
   stages.check_apart_from(job.folder)
   _lock = lock(job.folder)
@@ -144,12 +151,30 @@ fn spellings_of(folder: Path) -> List<Text> {
   spellings
 }
 
+// Whether `run` has the latest run's ending, and tells the truth of a later look at its folder.
+spec fn describes_last_run(run: Run, start: Start) -> Bool {
+  last launcher.run(_, _, folder) returned ending
+    and run.ending == ending
+    and after launcher.run returned _ { scan.snapshot returned _ }
+    and last scan.snapshot(folder) returned left
+    and describes(run.changes, start.folder.entries, left.entries)
+    and run.hazards.is_empty() == hazards.is_enclosed(left)
+}
+
 fn rehearse(job: Job, start: Start) -> Rehearsal {
+  claim if succeeds {
+    last rehearse_on returned rehearsal and identical(result, rehearsal)
+  }
+
+  claim before rehearse_on(_, given_job, given_start) {
+    identical(given_job, job) and identical(given_start, start)
+  }
+
   stages.with_stage(job.folder, start.folder, start.script, stage => rehearse_on(stage, job, start))
 }
 
 fn rehearse_on(stage: Stage, job: Job, start: Start) -> Rehearsal {
-  // The rehearsal really begins from the starting state, and its own ending is the one judged.
+  // The rehearsal really begins from the starting state.
   claim before launcher.run(_, _, folder) {
     last scan.snapshot(folder) returned copied
       and every path: Text { copied.entries.get(path) == start.folder.entries.get(path) }
@@ -170,8 +195,12 @@ fn rehearse_on(stage: Stage, job: Job, start: Start) -> Rehearsal {
       and dots.may_run(bytes, [])
   }
 
+  // What's judged is its own ending, and what it left in the copy and around it.
+  claim if succeeds { describes_last_run(result.run, start) }
   claim if succeeds {
-    last launcher.run returned ending and result.run.ending == ending
+    after launcher.run returned _ { Stage.stray_changes(stage) returned _ }
+      and last Stage.stray_changes(stage) returned strays
+      and result.strays == strays
   }
 
   copied = scan.snapshot(stage.folder)
@@ -215,6 +244,21 @@ fn look_again(job: Job) -> Present {
 
 fn run_for_real(job: Job, start: Start, rehearsed: Changes) -> Outcome {
   claim launcher.run.calls.size == 1
+  claim result is :matched | :surprised(_, _) | :unchecked(_, _)
+
+  // The rehearsal's changes are compared with what this run did to the job's folder.
+  claim before conclude(expected, real) {
+    identical(expected, rehearsed)
+      and last launcher.run(_, _, job.folder) returned _
+      and describes_last_run(real, start)
+  }
+
+  // That's the outcome, unless the folder couldn't be read.
+  claim if result is :unchecked(ending, _) {
+    last launcher.run returned ending and scan.snapshot(job.folder) failed _
+  } else {
+    last conclude returned outcome and identical(result, outcome)
+  }
 
   ending = launcher.run(start.script.location, job.arguments, job.folder)
 
@@ -228,7 +272,8 @@ fn run_for_real(job: Job, start: Start, rehearsed: Changes) -> Outcome {
 
 fn examine(folder: Path, start: Start, ending: Ending) -> Run {
   claim if succeeds {
-    last scan.snapshot(folder) returned left
+    result.ending == ending
+      and last scan.snapshot(folder) returned left
       and describes(result.changes, start.folder.entries, left.entries)
       and result.hazards.is_empty() == hazards.is_enclosed(left)
   }
@@ -242,10 +287,18 @@ fn conclude(rehearsed: Changes, real: Run) -> Outcome {
     == (real.ending is :succeeded
       and real.hazards.is_empty()
       and every path: Text { rehearsed.get(path) == real.changes.get(path) })
+  claim result is :matched | :surprised(_, _)
   claim if result is :surprised(_, listed) {
     every path: Text {
       listed.any(surprise => surprise.path == path)
         == (rehearsed.get(path) != real.changes.get(path))
+    }
+  }
+
+  claim if result is :surprised(reported, listed) {
+    identical(reported, real) and every surprise in listed {
+      surprise.rehearsed == rehearsed.get(surprise.path)
+        and surprise.real == real.changes.get(surprise.path)
     }
   }
 
