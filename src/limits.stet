@@ -57,6 +57,17 @@ fn check_count(edit found: List<Breach>, changes: Changes, class: Class, limit: 
   if count > limit { found.push(:over_limit(class, count, limit)) }
 }
 
+// The order in which a run's changes were found doesn't matter.
+pub proof fn same_changes_fit_alike(limits: Limits, first: Changes, second: Changes) {
+  claim if limits.allows(first) and every path: Text { first.get(path) == second.get(path) } {
+    limits.allows(second)
+  }
+
+  if every path: Text { first.get(path) == second.get(path) } {
+    permutation_of_equal_maps(first, second)
+  }
+}
+
 // Whatever is outside the scope is still there as it was, and nothing has appeared there.
 pub proof fn nothing_outside_the_scope_changes(
   limits: Limits,

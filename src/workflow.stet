@@ -35,6 +35,14 @@ pub data CopyIsOriginal { path: Text }
 pub data CopyUnreadable { ending: Ending, cause: io.Error }
 data CopyRefused { objections: List<Objection> }
 
+// Whether a rehearsal has passed, and the last look found its starting state unchanged.
+spec fn is_cleared(job: Job) -> Bool {
+  last rehearse(_, start) returned rehearsal
+    and gate.has_passed(rehearsal, job.limits)
+    and last look_again returned present
+    and gate.is_unchanged(start, present)
+}
+
 pub fn run(job: Job) -> Outcome {
   // The starting state is a reading of this job's folder and script, made under the folder's lock.
   claim before rehearse(given, start) {
@@ -106,9 +114,22 @@ pub fn run(job: Job) -> Outcome {
   // Whoever is told that the real run wasn't started can rely on it.
   claim if fails or result is :refused(_) | :only_rehearsed { run_for_real never called }
 
+  // A rehearsal alone is only told OK if the real run could have followed it.
+  claim if succeeds and result is :only_rehearsed { job.rehearse_only and is_cleared(job) }
+
+  // A refusal has a reason, and a job that's cleared isn't turned away.
+  claim if succeeds and result is :refused(reasons) {
+    not reasons.is_empty() and not is_cleared(job)
+  }
+
   // Any other outcome is the real run's own.
   claim if succeeds and result is not :refused(_) | :only_rehearsed {
     last run_for_real returned outcome and identical(result, outcome)
+  }
+
+  // Whoever is told OK has a folder whose real changes kept to the scope and limits.
+  claim if succeeds and result is :matched {
+    last rehearse(_, start) returned _ and has_kept_to_limits(job, start)
   }
 
   stages.check_apart_from(job.folder)
@@ -161,7 +182,16 @@ spec fn describes_last_run(run: Run, start: Start) -> Bool {
     and run.hazards.is_empty() == hazards.is_enclosed(left)
 }
 
+// Whether the latest run succeeded, and left the job's folder within the scope and limits.
+spec fn has_kept_to_limits(job: Job, start: Start) -> Bool {
+  last launcher.run(_, _, job.folder) returned :succeeded
+    and last examine returned real
+    and describes_last_run(real, start)
+    and job.limits.allows(real.changes)
+}
+
 fn rehearse(job: Job, start: Start) -> Rehearsal {
+  claim if fails CopyRefused { objections } { not objections.is_empty() }
   claim if succeeds {
     last rehearse_on returned rehearsal and identical(result, rehearsal)
   }
@@ -253,6 +283,8 @@ fn run_for_real(job: Job, start: Start, rehearsed: Changes) -> Outcome {
       and describes_last_run(real, start)
   }
 
+  claim if result is :matched and job.limits.allows(rehearsed) { has_kept_to_limits(job, start) }
+
   // That's the outcome, unless the folder couldn't be read.
   claim if result is :unchecked(ending, _) {
     last launcher.run returned ending and scan.snapshot(job.folder) failed _
@@ -267,6 +299,7 @@ fn run_for_real(job: Job, start: Start, rehearsed: Changes) -> Outcome {
     return :unchecked(ending, e)
   }
 
+  proof limits.same_changes_fit_alike(job.limits, rehearsed, real.changes)
   conclude(rehearsed, real)
 }
 
