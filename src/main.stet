@@ -60,6 +60,12 @@ fn report_trouble(message: Str) -> u8 {
 }
 
 fn run(job: Job) -> u8 {
+  // The exit codes mean what README.md says. They're spelled out so that a constant can't drift.
+  claim (result == 0) == (workflow.run returned :matched or workflow.run returned :only_rehearsed)
+  claim (result == 1) == any workflow.run returned outcome { outcome is :refused(_) }
+  claim (result == 2) == (workflow.run failed _)
+  claim result <= 3
+
   outcome = workflow.run(job) catch e {
     return report_trouble(match e {
       io.Error(cause) => "{cause}"
@@ -82,6 +88,28 @@ fn run(job: Job) -> u8 {
 }
 
 fn main() -> u8 {
+  // The job is what the command line says, with each limit in its own place.
+  claim before workflow.run(job) {
+    last cli.read<Options> returned options
+      and job.folder == options.folder.path()
+      and job.script == options.script.path()
+      and job.arguments == options.arguments
+      and last Scope.parse(options.scope) returned scope
+      and identical(job.limits.scope, scope)
+      and job.limits.additions == options.max_additions
+      and job.limits.edits == options.max_edits
+      and job.limits.renames == options.max_renames
+      and job.limits.deletions == options.max_deletions
+      and job.rehearse_only == options.rehearse_only
+  }
+
+  claim workflow.run.calls.size <= 1
+  claim if result == 1 or result == 2 { workflow.run_for_real never called }
+  claim if result == 3 { workflow.run_for_real called }
+  claim if result == 0 {
+    workflow.run_for_real never called or workflow.run returned :matched
+  }
+
   options = cli.read<Options>("rehearse", reject_repeats: true) catch e { return cli.report(e) }
   scope = Scope.parse(options.scope) catch e {
     return cli.report(
