@@ -86,3 +86,41 @@ test "a script in the folder that gains the folder's path at any moment isn't re
     if operation == 200 { expect edit_made is none and result.exit_code == 0 }
   })
 }
+
+// Returns how many of the two runs start the old script, if it's replaced at this file operation.
+fn runs_of_old_script(operation: Int) -> Int? {
+  write_file("job", "old\n")
+  (result, _) = sim.pause_at_file_operation(
+    operation,
+    1m,
+    () => run_command("data job"),
+    _ => write_file("job", "new\n"),
+  )
+
+  if result.exit_code == 0 { result.stdout.count("old\n") } else { none }
+}
+
+// Returns at how many file operations a new script goes unrehearsed into the real run. They come
+// after those at which it's refused, and before those at which it's too late to be started.
+fn unguarded_moments(file_count: Int) -> Int {
+  for number in 0..file_count { write_file("data/{number}", "") }
+
+  operations = List.filled_by(1000, index => index + 1)
+  first_unseen = operations.partition_point(at => runs_of_old_script(at) is none | some(0))
+  first_too_late = operations.partition_point(at => runs_of_old_script(at) != 2)
+  expect first_too_late < operations.size and runs_of_old_script(first_unseen) is none
+  first_too_late - first_unseen
+}
+
+test "a larger folder gives the script no more time to change unseen" with scenarios {
+  scenarios.run(
+    main,
+    autostart: false,
+    files: [("data/0", "")],
+    other_programs: print_own_text,
+    () => {
+      scenarios.main_host().edit_disk(disk => { disk.fixed_mode = 0o755 })
+      expect unguarded_moments(1) == unguarded_moments(3)
+    },
+  )
+}

@@ -254,7 +254,8 @@ fn rehearse_on(stage: Stage, job: Job, start: Start) -> Rehearsal {
   Rehearsal { run: trial, strays: stage.stray_changes() }
 }
 
-// Reading the contents can take minutes. The stamps come last, to catch what changed meanwhile.
+// Reading the contents can take minutes, so the stamps follow, to catch what changed meanwhile.
+// Those can take seconds, so the script comes last.
 fn look_again(job: Job) -> Present {
   claim if succeeds {
     last scan.snapshot(job.folder) returned found
@@ -266,10 +267,11 @@ fn look_again(job: Job) -> Present {
   }
 
   claim before scan.snapshot(_) { scan.stamps never called }
+  claim before scan.stamps(_) { scripts.load never called }
 
   entries = scan.snapshot(job.folder).entries
-  script = scripts.load(job.script)
-  Present { entries, script, stamps: scan.stamps(job.folder) }
+  stamps = scan.stamps(job.folder)
+  Present { entries, stamps, script: scripts.load(job.script) }
 }
 
 fn run_for_real(job: Job, start: Start, rehearsed: Changes) -> Outcome {
