@@ -50,3 +50,27 @@ test "what can't be read is a failure, and isn't left out" {
   file_details.chmod(each("data/a", "data/logs"), 0)
   expect snapshot("data") fails io.Error { reason: :denied, .. }
 }
+
+test "an attribute that can't be read is a failure too, unless the disk has none" {
+  FileInfo.read_attributes.answer_next(:failed(:denied))
+  expect snapshot("data") fails io.Error { reason: :denied, .. }
+
+  FileInfo.read_attributes.answer_next(:ok([[0xff]]))
+  expect snapshot("data") fails io.Error { reason: :not_utf8, .. }
+
+  FileInfo.read_attributes.answer_next(:ok([copy "user.a".bytes]))
+  FileInfo.get_attribute.answer_next(:failed(:denied))
+  expect snapshot("data") fails io.Error { reason: :denied, .. }
+
+  FileInfo.read_attributes.answer_next(:failed(:unsupported))
+  expect snapshot("data").entries[""].state.attributes == []
+}
+
+test "a change anywhere in a long file is seen" {
+  size = 300_000
+  at = each(0, size / 2, size - 1)
+  Fs.files["data/a"] = List.filled(size, u8(0))
+  before = snapshot("data").entries["a"].state.contents
+  Fs.files["data/a"][at] = 1
+  expect snapshot("data").entries["a"].state.contents != before
+}

@@ -27,3 +27,20 @@ test "no pattern covers nothing, and only a dot covers the folder itself" {
 test "a pattern that isn't a plain relative path is rejected" {
   expect Scope.parse([each("", "/", "/etc", "..", "a/../b", "a//b", "!a")]) fails BadPattern { .. }
 }
+
+test "a wildcard never stands for a slash" {
+  expect covered([each("logs?a.log", "logs[!x]a.log", "logs[/]a.log", "l*a.log", "l**a.log")]) == ""
+}
+
+test "each alternative starts at the top of the folder" {
+  expect covered([`{a.log,none/x}`]) == "<a.log>"
+}
+
+test "a brace that isn't closed stands for itself" {
+  scope = Scope.parse([`a{b`])
+  expect scope.covers(`a{b`) and not scope.covers("ab")
+}
+
+test "a pattern that can't be read is rejected, and not ignored" {
+  expect Scope.parse(["logs", each(`{,logs}`, `a\`, "[[:nope:]]")]) fails BadPattern { .. }
+}

@@ -300,3 +300,11 @@ test "nothing is rehearsed in a copy that's the original, or that shares a file 
     })
   }
 }
+
+test "nothing is rehearsed in a copy that has lost something without a word" {
+  job = sample_job()
+  expect FileControl.set_attribute(io.open_to_write("data/b").handle, "user.note", "x") == :done
+  FileControl.set_attribute.answer_next(:done)
+  expect run_script(job, [], []) fails CopyDiffers { path: "b" }
+  expect real_runs() == 0 and io.list_names("/tmp") == []
+}

@@ -83,3 +83,15 @@ begin "a script that removes the folder itself" 'rm -r "$UP/data"'
 expect_exit 2 data bin/job $anything
 expect_text "its copy couldn't be read afterward"
 [ -e data/a ] || fail "the real run happened"
+
+# Removing the copy unlocks and deletes all that's on the stage, so it mustn't follow a link.
+export HIDDEN="$here/data"
+
+begin "a script that leaves links to the original" 'ln -s "$HIDDEN" top; ln -s "$HIDDEN/logs" "$UP/beside"'
+expect_refusal "after the rehearsal, top is a link to the absolute path" data bin/job $anything
+
+begin "a script that swaps its copy for a link to the original" 'cd "$UP"; rm -r data; ln -s "$HIDDEN" data'
+before=$(listing)
+expect_exit 2 data bin/job $anything
+expect_text "its copy couldn't be read afterward"
+[ "$(listing)" = "$before" ] || fail "the original was changed"
