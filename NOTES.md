@@ -12,6 +12,8 @@ None.
 6. Every difference between the rehearsal's changes and the real run's is reported as a surprise.
 7. Rehearsing a script that uses relative paths leaves the original folder as it was.
 8. A script or an argument with two dots that count, as README.md defines them, never gets a run, rehearsed or real.
+9. Both runs are of the same script with the same arguments, the rehearsal in a copy and the real run in the folder.
+10. Exit code 1 or 2 means that the real run wasn't started.
 
 ## Other rules
 - An edit is a new kind, contents, link target, mode, owner, access list or extended attribute, or a new modification time for anything but a folder. SELinux labels are ignored.
@@ -26,6 +28,8 @@ None.
 - A disk that's mounted inside the folder counts as part of it.
 - Any change to the original counts against the starting state, even one that was undone or is outside the scope. Files outside the folder that the script reads aren't watched.
 - The rehearsal runs a copy of the script, so a helper that's beside it and outside the folder isn't there. A script that climbs out without two dots that count is refused if its rehearsal changes anything around the copy.
+- A script in the folder that's saved while the folder is being read isn't rehearsed. It's refused for its two dots if it now has any, and otherwise as changed.
+- If a path in the copy has the same device and inode as in the original, nothing is rehearsed, and the exit code is 2.
 - Two dots are reported after any other reasons for a refusal: once for each such line of the script, counted from 1, and then once for each such argument, in order. Only a line feed ends a line. If the folder or the script can't be read or locked, that comes first, with exit code 2.
 - The folder's absolute path is refused even in a comment of the script.
 - A run fails if it exits with a code other than 0, is killed, asks at the terminal, or leaves a process running for 2 seconds after it ends. That process is killed. There's no time limit.
