@@ -53,6 +53,7 @@ pub fn run(job: Job) -> Outcome {
       and identical(found, start.folder)
   }
 
+  claim before scripts.load(_) { lock(job.folder) returned _ }
   claim before scan.snapshot(_) { lock(job.folder) returned _ }
   claim before rehearse(_, _) { stages.check_apart_from(job.folder) returned _ }
   claim before rehearse(_, start) { hazards.is_enclosed(start.folder) }
@@ -83,6 +84,7 @@ pub fn run(job: Job) -> Outcome {
   // That look is at this job, and no print comes between it and the real run.
   claim before look_again(given) { identical(given, job) }
   claim before io.write_stdout(_) { look_again never called }
+  claim never uses Stdout except [io.write_stdout, Launcher]
 
   // Both runs get the job's arguments.
   claim before launcher.run(_, arguments, _) { arguments == job.arguments }
