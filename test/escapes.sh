@@ -36,6 +36,17 @@ begin "an absolute path in an argument, spelled through a link" 'rm "$1"'
 ln -s "$here/data" bin/shortcut
 expect_refusal "has to use a relative path" "$here/bin/shortcut/" bin/job "$here/bin/shortcut/a" $anything
 
+begin "an absolute path through a link, where FOLDER is relative" "rm $here/bin/shortcut/a"
+ln -s "$here/data" bin/shortcut
+expect_refusal "has to use relative paths" bin/shortcut bin/job --rehearse-only
+
+begin "an absolute path that touches its option" "sort -o$here/data/a b"
+expect_refusal "has to use relative paths" data bin/job --rehearse-only
+
+begin "an absolute path with an escaped space" "rm $here/data/old\\ logs/1.log"
+mv data/logs "data/old logs"
+expect_refusal "has to use relative paths" "data/old logs" bin/job --rehearse-only
+
 begin "an absolute path that can't be seen beforehand" 'rm "$HIDDEN/a"'
 HIDDEN=$here/data expect_exit 1 data bin/job $anything
 expect_text "! a has changed in the original"
