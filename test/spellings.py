@@ -1,0 +1,67 @@
+#!/usr/bin/env python3
+"""Spells absolute paths in random ways, and lets the shell and the kernel say where each leads.
+
+A script or an argument must be refused before any run if its path leads into the folder, and must
+be rehearsed if it leads to a neighbor, however alike the two look.
+"""
+import os
+import random
+import subprocess
+
+HERE = os.path.realpath(".")
+FOLDERS = ["disk/books", "disk/old books", "disk/bücher (2)"]
+NEIGHBORS = ["disk/books2", "disk/books-old", "disk/old", "disk/other/books"]
+
+# Each prints the file at the path.
+COMMANDS = ["cat %s", "grep -f%s marks", "grep -xf%s marks", "grep --file=%s marks",
+            "cat <%s", "cat ${UNSET-%s}", "cat ${UNSET:-%s}", "file=%s; cat \"$file\""]
+
+routes = {}
+for number, place in enumerate(FOLDERS + NEIGHBORS):
+    os.makedirs(f"{place}/logs")
+    with open(f"{place}/logs/mark", "w") as mark:
+        mark.write(f"{place}\n")
+    with open(f"{place}/marks", "w") as marks:
+        marks.write("\n".join(FOLDERS + NEIGHBORS))
+    os.symlink(place, f"link{number}")
+    os.symlink(f"{HERE}/{place}/logs", f"logs of {number}")
+    os.symlink(f"{place}/logs/mark", f"mark{number}")
+    routes[place] = [f"{place}/logs/mark", f"link{number}/logs/mark", f"logs of {number}/mark",
+                     f"mark{number}", f"{place.replace('disk', 'srv', 1)}/logs/mark"]
+os.symlink("disk", "srv")
+
+
+def spell(rng, path):
+    def quote(name):
+        escaped = "".join(char if char.isalnum() or char in "-_." else f"\\{char}" for char in name)
+        return rng.choice([escaped, escaped, f"'{name}'", f'"{name}"'])
+
+    return "".join(rng.choice(["/"] * 8 + ["//", "/./"]) + quote(name) for name in path.split("/")[1:])
+
+
+rng = random.Random(1)
+counts = {True: 0, False: 0}
+for _ in range(400):
+    folder = rng.choice(FOLDERS)
+    place = rng.choice([folder, rng.choice(NEIGHBORS)])
+    line = rng.choice(COMMANDS) % spell(rng, f"{HERE}/{rng.choice(routes[place])}")
+    reached = subprocess.run(["sh", "-c", line], cwd=folder, capture_output=True, text=True)
+    if f"{place}\n" != reached.stdout:
+        continue  # The shell split it at a space.
+
+    with open("job", "w") as job:
+        job.write(f"#!/bin/sh\n{line}\n")
+    os.chmod("job", 0o755)
+    given = rng.choice([folder, f"{HERE}/{folder}/.", f"link{FOLDERS.index(folder)}"])
+    script = rng.choice([["job"], ["/bin/sh", "--", "-c", line]])
+    command = [os.environ["PROGRAM"], "--rehearse-only", given, *script]
+    run = subprocess.run(command, capture_output=True, text=True)
+
+    if place == folder:
+        assert run.returncode == 1 and run.stdout.startswith("REFUSED"), (line, run)
+        assert "relative path" in run.stdout, (line, run)
+    else:
+        assert run.returncode == 0 and reached.stdout in run.stdout, (line, run)
+    counts[place == folder] += 1
+
+assert min(counts.values()) > 150, counts
