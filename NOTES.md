@@ -31,7 +31,7 @@ None.
 - A script in the folder that's saved while the folder is being read isn't rehearsed. It's refused for its two dots if it now has any, and otherwise as changed.
 - If a path in the copy has the same device and inode as in the original, nothing is rehearsed, and the exit code is 2.
 - Two dots are reported after any other reasons for a refusal: once for each such line of the script, counted from 1, and then once for each such argument, in order. Only a line feed ends a line. If the folder or the script can't be read or locked, that comes first, with exit code 2.
-- The folder's absolute path is refused even in a comment of the script.
+- An absolute path that leads into the folder is refused even in a comment of the script. Quotes and backslashes don't hide it, nor does an option that it touches, as in `-o/srv/books`.
 - A run fails if it exits with a code other than 0, is killed, asks at the terminal, or leaves a process running for 2 seconds after it ends. That process is killed. There's no time limit.
 - The folder is locked with flock throughout, and a second run on it stops with exit code 2. A run on a folder above or below it isn't kept out.
 - SIGINT, SIGTERM or SIGHUP stops the script, which gets 10 seconds to clean up. The copy is removed, what a real run had done is reported, and the program ends by that signal. A second Ctrl-C or SIGKILL leaves the copy behind.

@@ -1,5 +1,6 @@
 // Decides whether a script may be rehearsed, and whether it may then run for real.
 import system
+import ./absolute_paths
 import ./changes { Changes }
 import ./differences
 import ./dots
@@ -36,13 +37,14 @@ pub type Objection =
 
 pub spec fn names_folder(script: [u8], arguments: [Text], spellings: [Text]) -> Bool {
   any spelling in spellings {
-    scripts.mentions(script, spelling)
-      or any argument in arguments { scripts.mentions(system.raw_name_bytes(argument), spelling) }
+    absolute_paths.mentions(script, spelling) or any argument in arguments {
+      absolute_paths.mentions(system.raw_name_bytes(argument), spelling)
+    }
   }
 }
 
-// `spellings` are the folder's absolute paths. By one of those, a rehearsal would reach the
-// original.
+// `spellings` are absolute paths of the folder, or of what's in it. By one of those, a rehearsal
+// would reach the original.
 pub fn objections_to_start(start: Start, arguments: [Text], spellings: [Text]) -> List<Objection> {
   claim result.is_empty()
     == (hazards.is_enclosed(start.folder)
@@ -51,9 +53,9 @@ pub fn objections_to_start(start: Start, arguments: [Text], spellings: [Text]) -
   claim result.any(objection => objection is :script_has_dots(_) | :argument_has_dots(_))
     == not dots.may_run(start.script.bytes, arguments)
 
-  in_script = spellings.filter(spelling => scripts.mentions(start.script.bytes, spelling))
+  in_script = spellings.filter(spelling => absolute_paths.mentions(start.script.bytes, spelling))
   in_arguments = arguments.filter(argument => {
-    spellings.any(spelling => scripts.mentions(system.raw_name_bytes(argument), spelling))
+    spellings.any(spelling => absolute_paths.mentions(system.raw_name_bytes(argument), spelling))
   })
 
   dotted_lines = dots.lines_in_script(start.script.bytes)

@@ -1,6 +1,8 @@
 // Rehearses a script, judges it, runs it for real and compares the two runs.
 import io
+import system
 import tasks
+import ./absolute_paths
 import ./changes { Changes, classify, describes }
 import ./differences
 import ./dots
@@ -58,9 +60,9 @@ pub fn run(job: Job) -> Outcome {
   claim before rehearse(_, _) { stages.check_apart_from(job.folder) returned _ }
   claim before rehearse(_, start) { hazards.is_enclosed(start.folder) }
 
-  // Neither the script nor an argument spells out the folder's absolute path.
+  // Neither the script nor an argument spells out an absolute path that leads into the folder.
   claim before rehearse(_, start) {
-    last spellings_of(job.folder) returned spellings
+    last spellings_of(job, start) returned spellings
       and not gate.names_folder(start.script.bytes, job.arguments, spellings)
   }
 
@@ -137,7 +139,7 @@ pub fn run(job: Job) -> Outcome {
   stages.check_apart_from(job.folder)
   _lock = lock(job.folder)
   start = Start { script: scripts.load(job.script), folder: scan.snapshot(job.folder) }
-  var objections = gate.objections_to_start(start, job.arguments, spellings_of(job.folder))
+  var objections = gate.objections_to_start(start, job.arguments, spellings_of(job, start))
   if not objections.is_empty() { return :refused(objections) }
 
   io.write_stdout(report.rehearsal_heading)
@@ -162,15 +164,15 @@ fn lock(folder: Path) -> io.Lock {
   }
 }
 
-fn spellings_of(folder: Path) -> List<Text> {
-  claim if succeeds { last io.real_path(folder) returned real and result.has(real) }
-
-  var spellings: List<Text> = [io.real_path(folder)]
-  given = folder.display()
-  if given.starts_with("/") and given != "/" {
-    _ = spellings.push_unique(copy given.trim_suffix("/"))
+fn spellings_of(job: Job, start: Start) -> List<Text> {
+  claim if succeeds {
+    last io.real_path(job.folder) returned real and result.has(real)
   }
 
+  // No path goes on past a line feed, so none is made of two of these.
+  texts = [start.script.bytes] + job.arguments.map(argument => system.raw_name_bytes(argument))
+  var spellings = absolute_paths.leading_into(start.folder, texts.join("\n".bytes))
+  _ = spellings.push_unique(io.real_path(job.folder))
   spellings
 }
 

@@ -1,0 +1,53 @@
+import system { FakeDisk }
+
+test "a mention of the folder is found wherever it stands" {
+  text = each(
+    "/srv/data",
+    "rm /srv/data/*.log",
+    "cd '/srv/data'\n",
+    "--to=/srv/data",
+    `${DIR:-/srv/data}`,
+    "/srv/data2 /srv/data",
+    `${DIR-/srv/data}`,
+    "tar -xC/srv/data",
+    `/srv/"data"`,
+    `s/x/\/srv\/data/`,
+  )
+  expect mentions(text, "/srv/data")
+}
+
+test "another path that looks like it isn't a mention" {
+  text = each(
+    "",
+    "/srv/dat",
+    "/srv/database",
+    "/srv/data-old",
+    "/srv/data.bak",
+    "./srv/data",
+    "/mnt/srv/data",
+    "old-logs/srv/data",
+    `${DIR:-logs/srv/data}`,
+  )
+  expect not mentions(text, "/srv/data")
+}
+
+fn sample_disk() -> FakeDisk {
+  var disk = FakeDisk.new()
+  for path in ["data/logs/a", "data2/a"] { disk.files[path] = path.bytes }
+  disk
+}
+
+with Fs, Disk, FileInfo, FileControl = sample_disk()
+
+test "a path is followed on the disk, as far as its way into the folder" {
+  file_details.make_symlink("data/logs", "old logs")
+  file_details.make_symlink("loop", "loop")
+  text = `rm /here//data/logs/a /here/data2/a /here/loop/a /here/old\ logs/a here/data /nowhere/a`
+  expect leading_into(scan.snapshot("data"), text) == ["/here//data", "/here/old logs"]
+}
+
+test "a path isn't taken to lead elsewhere because the disk failed" {
+  folder = scan.snapshot("data")
+  FileInfo.stat.answer_next(:failed(:other))
+  expect leading_into(folder, "/here/data") fails io.Error { reason: :other, .. }
+}
