@@ -51,6 +51,11 @@ begin "an absolute path that can't be seen beforehand" 'rm "$HIDDEN/a"'
 HIDDEN=$here/data expect_exit 1 data bin/job $anything
 expect_text "! a has changed in the original"
 
+begin "a rehearsal that empties the original, with the script in it" 'rm -r "$HIDDEN"/*'
+mv bin/job data/job
+HIDDEN=$here/data expect_exit 2 data data/job --rehearse-only
+expect_text "! logs/1.log has changed in the original"
+
 # These scripts climb by a variable, so there's nothing in their text to give them away.
 export UP=..
 

@@ -55,6 +55,13 @@ expect_end 143
 expect_text "The real run was not started"
 [ -e data/a ] || fail "the real run happened"
 
+begin "a signal during a rehearsal that has reached the original" "rm \"\$HIDDEN/a\"; $pause"
+export HIDDEN="$PWD/data"
+start_and_wait_for_pause
+kill -TERM "$running"
+expect_end 143
+expect_text "! a has changed in the original"
+
 begin "a signal during the real run" "rm a; case \$PWD in \"\$TMPDIR\"/*) ;; *) $pause ;; esac; rm b"
 start_and_wait_for_pause
 kill -TERM "$running"
