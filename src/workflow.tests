@@ -2,7 +2,7 @@
 import clock { FakeRandom }
 import file_details
 import system { FakeDisk, FakeEnv, FakeLog, FakeStdout }
-import unix { FakeProcess }
+import unix { FakeProcess, FakeStderr }
 import ./scopes { Scope }
 import ./wording
 
@@ -12,6 +12,7 @@ type Move =
   | rename(from: Text, to: Text)
   | link(path: Text, target: Path)
   | write_elsewhere(path: Path)  // As another program would, or a script with an absolute path.
+  | remove_elsewhere(path: Path)
   | lock_out(path: Text)
   | end(Ending)
 
@@ -35,6 +36,7 @@ fn play(moves: [Move], path: Path) -> Ending {
       :rename(from, to) => folder.rename(from, to)
       :link(name, target) => file_details.make_symlink(target, "{path}/{name}")
       :write_elsewhere(other) => io.save(other, "changed")
+      :remove_elsewhere(other) => io.remove_tree(other)
       :lock_out(name) => file_details.set_metadata(folder, name, mode: 0)
       :end(ending) => return ending
     }
@@ -54,7 +56,8 @@ with Fs, Disk, FileInfo, FileControl = sample_disk(),
   Process = FakeProcess.new(),
   Random = FakeRandom.new(),
   Log = FakeLog.new(),
-  Stdout = FakeStdout {}
+  Stdout = FakeStdout {},
+  Stderr = FakeStderr {}
 
 fn sample_job(scope: Str = ".") -> Job {
   file_details.chmod("tidy.sh", 0o755)
@@ -267,6 +270,37 @@ test "whichever disk call fails, no run starts that shouldn't, and none is misre
   if not has_run { expect Fs.files.has("data/a") }
   if deletions == 0 { expect not has_run }
   if outcome is some(:matched) { expect not Fs.files.has("data/a") }
+}
+
+// The rehearsal reaches the original, and then `moves` follow.
+fn expect_damage_is_told(job: Job, moves: [Move]) {
+  last_words = verdict(job, [Move.write_elsewhere("data/a")] + copy moves) catch _ { "" }
+  told = last_words + Stderr.bytes.utf8_lossy()
+  is_damaged = Fs.files.get("data/a") is not some(bytes) or bytes != "data/a"
+  expect told.contains("! a has changed in the original") == is_damaged
+}
+
+test "whichever disk call fails, what a rehearsal did to the original is told" {
+  set_time_limit(120s)
+  job = sample_job()
+  Fs.failing_calls = [each(0..most_disk_calls)]
+  expect_damage_is_told(job, [])
+}
+
+test "whatever else a rehearsal breaks, what it did to the original is told" {
+  if each(false, true) {
+    Stdout.write_unbuffered.answer_next(:done)
+    Stdout.write_unbuffered.answer_next(:failed(:full))
+  }
+
+  move: Move = each(
+    :end(:exited(1)),
+    :lock_out("b"),
+    :remove_elsewhere("tidy.sh"),
+    :remove_elsewhere("data"),
+    :remove_elsewhere("/tmp"),
+  )
+  expect_damage_is_told(sample_job(), [move])
 }
 
 const most_disk_calls = 400
