@@ -14,6 +14,7 @@ None.
 8. A script or an argument with two dots that count, as README.md defines them, never gets a run, rehearsed or real.
 9. Both runs are of the same script with the same arguments, the rehearsal in a copy and the real run in the folder.
 10. Exit code 1 or 2 means that the real run wasn't started.
+11. If a rehearsal changes the original, the user is told, however the run ends, unless the program is killed outright.
 
 ## Other rules
 - An edit is a new kind, contents, link target, mode, owner, access list or extended attribute, or a new modification time for anything but a folder. SELinux labels are ignored.
@@ -35,5 +36,6 @@ None.
 - A run fails if it exits with a code other than 0, is killed, asks at the terminal, or leaves a process running for 2 seconds after it ends. That process is killed. There's no time limit.
 - The folder is locked with flock throughout, and a second run on it stops with exit code 2. A run on a folder above or below it isn't kept out.
 - SIGINT, SIGTERM or SIGHUP stops the script, which gets 10 seconds to clean up. The copy is removed, what a real run had done is reported, and the program ends by that signal. A second Ctrl-C or SIGKILL leaves the copy behind.
+- If a failure or a signal ends the job during or after the rehearsal, the paths that have changed in the original are listed on standard error, before the reason.
 - The report and the script's own output share standard output. If the rehearsal's report can't be written, the real run isn't started.
 - A path in the report is quoted if it has a space, a quote or a backslash, and what can't be printed is shown as `\xhh`.

@@ -1,4 +1,5 @@
 // Lays out the report. A line that needs attention begins with "!".
+import io
 import ./changes { Changes }
 import ./gate { Run }
 import ./limits { Class, count_of }
@@ -38,6 +39,12 @@ pub fn of_outcome(outcome: Outcome) -> Text {
       "the folder couldn't be read afterward: {cause}",
     ])
   }
+}
+
+pub fn of_changed_original(path: Text) -> Text { "! {wording.of_objection(:folder_changed(path))}" }
+
+pub fn of_unchecked_original(cause: io.Error) -> Text {
+  "! the original may have changed since the rehearsal began, and couldn't be read: {cause}"
 }
 
 fn surprise_lines(real: Run, surprises: [Surprise]) -> List<Text> {

@@ -13,6 +13,7 @@ import ./limits { Limits }
 import ./report
 import ./scan
 import ./scripts
+import ./snapshots { Stamp }
 import ./stages { Stage }
 import ./surprises { Surprise }
 
@@ -86,6 +87,7 @@ pub fn run(job: Job) -> Outcome {
   // That look is at this job, and no print comes between it and the real run.
   claim before look_again(given) { identical(given, job) }
   claim before io.write_stdout(_) { look_again never called }
+  claim before run_for_real(_, _, _) { io.print_error never called }
   claim never uses Stdout except [io.write_stdout, Launcher]
 
   // Both runs get the job's arguments.
@@ -118,6 +120,15 @@ pub fn run(job: Job) -> Outcome {
   // Whoever is told that the real run wasn't started can rely on it.
   claim if fails or result is :refused(_) | :only_rehearsed { run_for_real never called }
 
+  // However it ends, a rehearsal is followed by a look at the original, which it may have reached.
+  claim if succeeds and run_for_real never called {
+    after launcher.run returned _ { look_again returned _ }
+  }
+
+  claim if fails {
+    after launcher.run returned _ { warn_of_changes(job.folder, _) called }
+  }
+
   // A rehearsal alone is only told OK if the real run could have followed it.
   claim if succeeds and result is :only_rehearsed { job.rehearse_only and is_cleared(job) }
 
@@ -143,19 +154,26 @@ pub fn run(job: Job) -> Outcome {
   if not objections.is_empty() { return :refused(objections) }
 
   io.write_stdout(report.rehearsal_heading)
-  rehearsal = rehearse(job, start) catch CopyRefused(found) { return :refused(found.objections) }
+  rehearsed = {
+    rehearsal = rehearse(job, start) catch CopyRefused(found) { return :refused(found.objections) }
 
-  io.write_stdout(report.of_changes("rehearsal", rehearsal.run.changes))
-  objections = gate.objections_to_rehearsal(rehearsal, job.limits)
-  if objections.is_empty() and not job.rehearse_only { io.write_stdout(report.real_run_heading) }
+    io.write_stdout(report.of_changes("rehearsal", rehearsal.run.changes))
+    objections = gate.objections_to_rehearsal(rehearsal, job.limits)
+    if objections.is_empty() and not job.rehearse_only { io.write_stdout(report.real_run_heading) }
 
-  // Even a rehearsal that's refused may have reached the original, so it gets this look too.
-  // Nothing may be printed between it and the real run, since a print can wait for any time.
-  objections.append(gate.objections_to_present(start, look_again(job)))
+    // Even a rehearsal that's refused may have reached the original, so it gets this look too.
+    // Nothing may be printed between it and the real run, since a print can wait for any time.
+    objections.append(gate.objections_to_present(start, look_again(job)))
+    rehearsal.run.changes
+  } catch e {
+    warn_of_changes(job.folder, start)
+    fail e
+  }
+
   if not objections.is_empty() { return :refused(objections) }
   if job.rehearse_only { return :only_rehearsed }
 
-  run_for_real(job, start, rehearsal.run.changes)
+  run_for_real(job, start, rehearsed)
 }
 
 fn lock(folder: Path) -> io.Lock {
@@ -276,6 +294,23 @@ fn look_again(job: Job) -> Present {
   entries = scan.snapshot(job.folder).entries
   stamps = scan.stamps(job.folder)
   Present { entries, stamps, script: scripts.load(job.script) }
+}
+
+// Stands in for the last look when a failure or a signal ends the job. It reads no contents, so
+// it's quick, and it doesn't need the script or even the folder to be there.
+fn warn_of_changes(folder: Path, start: Start) {
+  stamps = tasks.uncanceled(forever, () => stamps_if_any(folder)) catch e {
+    io.print_error(report.of_unchecked_original(e))
+    return
+  }
+
+  for path in differences.between(start.folder.stamps, stamps) {
+    io.print_error(report.of_changed_original(path))
+  }
+}
+
+fn stamps_if_any(folder: Path) -> Map<Text, Stamp> {
+  if io.exists(folder) { scan.stamps(folder) } else { Map() }
 }
 
 fn run_for_real(job: Job, start: Start, rehearsed: Changes) -> Outcome {

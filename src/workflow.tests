@@ -303,6 +303,14 @@ test "whatever else a rehearsal breaks, what it did to the original is told" {
   expect_damage_is_told(sample_job(), [move])
 }
 
+test "an original that can't be looked at afterward isn't passed over in silence" {
+  job = sample_job()
+  start = Start { script: scripts.load(job.script), folder: scan.snapshot(job.folder) }
+  file_details.chmod("data/logs", 0)
+  warn_of_changes(job.folder, start)
+  expect Stderr.bytes.starts_with("! the original may have changed")
+}
+
 const most_disk_calls = 400
 
 test "that test reaches the last disk call" {
