@@ -55,6 +55,11 @@ expect_end 143
 expect_text "The real run was not started"
 [ -e data/a ] || fail "the real run happened"
 
+begin "a signal during a rehearsal that's slow to clean up" "trap 'sleep 6; exit 0' TERM; $pause"
+start_and_wait_for_pause
+kill -TERM "$running"
+expect_end 143
+
 begin "a signal during a rehearsal that has reached the original" "rm \"\$HIDDEN/a\"; $pause"
 export HIDDEN="$PWD/data"
 start_and_wait_for_pause
