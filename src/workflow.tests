@@ -14,6 +14,7 @@ type Move =
   | write_elsewhere(path: Path)  // As another program would, or a script with an absolute path.
   | remove_elsewhere(path: Path)
   | lock_out(path: Text)
+  | linger(Duration)  // As a script does that cleans up after a signal.
   | end(Ending)
 
 data FakeScript { rehearsal: List<Move>, real: List<Move> }
@@ -28,7 +29,7 @@ FakeScript is Launcher {
 }
 
 fn play(moves: [Move], path: Path) -> Ending {
-  folder = io.Folder.open_to_edit(path)
+  folder = tasks.uncanceled(forever, () => io.Folder.open_to_edit(path))
   for move in moves {
     match move {
       :write(name, contents) => folder.save(name, contents)
@@ -38,6 +39,7 @@ fn play(moves: [Move], path: Path) -> Ending {
       :write_elsewhere(other) => io.save(other, "changed")
       :remove_elsewhere(other) => io.remove_tree(other)
       :lock_out(name) => file_details.set_metadata(folder, name, mode: 0)
+      :linger(time) => { _ = tasks.uncanceled(forever, () => tasks.sleep(time)) }
       :end(ending) => return ending
     }
   }
@@ -249,6 +251,19 @@ test "the folder is locked through the rehearsal and the real run, and no longer
   })
 
   expect results == ["ran", expected]
+}
+
+test "whenever a signal comes, and however long the script takes to stop, no copy is left" {
+  (job, signal_time, stop_time) = (sample_job(), each(0..=6) * 500ms, each(0..=10) * 1s)
+  file_details.chmod("data/logs", each(0o555, 0o755))
+  tasks.cancel_when(
+    () => {
+      _ = verdict(job, [:linger(stop_time)]) catch _ { "" }
+    },
+    () => { _ = tasks.sleep(signal_time) },
+  )
+
+  expect io.list_names("/tmp") == [] and Log.lines.all(line => line == "real run")
 }
 
 // Each call that reaches the disk fails in turn. The script only ever deletes a.
