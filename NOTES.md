@@ -35,7 +35,8 @@ None.
 - An absolute path that leads into the folder is refused even in a comment of the script. Quotes and backslashes don't hide it, nor does an option that it touches, as in `-o/srv/books`.
 - A run fails if it exits with a code other than 0, is killed, asks at the terminal, or leaves a process running for 2 seconds after it ends. That process is killed. There's no time limit.
 - The folder is locked with flock throughout, and a second run on it stops with exit code 2. A run on a folder above or below it isn't kept out.
-- SIGINT, SIGTERM or SIGHUP stops the script, which gets 10 seconds to clean up. The copy is removed, what a real run had done is reported, and the program ends by that signal. A second Ctrl-C or SIGKILL leaves the copy behind.
+- SIGINT, SIGTERM or SIGHUP stops the script, which gets 10 seconds to clean up. The copy is removed, what a real run had done is reported, and the program ends by that signal. A second Ctrl-C, or another signal that ends the program, leaves the copy behind.
+- A copy that can't be removed is named on standard error, and the job goes on.
 - If a failure or a signal ends the job during or after the rehearsal, the paths that have changed in the original are listed on standard error, before the reason.
 - The report and the script's own output share standard output. If the rehearsal's report can't be written, the real run isn't started.
 - A path in the report is quoted if it has a space, a quote or a backslash, and what can't be printed is shown as `\xhh`.

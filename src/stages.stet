@@ -6,6 +6,8 @@ import file_details
 import file_trees
 import io
 import system { FileTime }
+import tasks
+import uuid
 import ./copying
 import ./differences
 import ./scripts { Script }
@@ -37,15 +39,24 @@ pub fn with_stage<T: Owned, E>(
   script: Script,
   work: fn(Stage) -> T fails E | io.Error,
 ) -> T {
-  io.with_temp_folder(root => {
-    outcome = work(set_up(root, original, snapshot, script)) catch e {
-      allow_removal(root)
-      fail e
-    }
+  claim before remove(removed) { last make_root returned made and removed == made } except [work]
 
-    allow_removal(root)
-    outcome
-  })
+  root = make_root()
+  outcome = work(set_up(root, original, snapshot, script)) catch e {
+    remove(root)
+    fail e
+  }
+
+  remove(root)
+  outcome
+}
+
+// `io.with_temp_folder` gives up on its removal 5 seconds after a signal. The script alone may take
+// longer than that to stop, and so may removing a large copy.
+fn make_root() -> Path {
+  name = "rehearse-{uuid.v4(Random.bytes(16))}"
+  io.Folder.open_to_edit(io.temp_folder()).make_folders(name, mode: 0o700, durable: false)
+  "{io.temp_folder()}/{name}"
 }
 
 fn set_up(root: Path, original: Path, snapshot: Snapshot, script: Script) -> Stage {
@@ -98,6 +109,15 @@ fn surroundings_of(top: io.Folder, below_root: Str) -> Map<Text, io.Stat> {
 pub fn Stage.stray_changes(self) -> List<Text> {
   now = surroundings_of(io.Folder.open_to_read(@root), @below_root)
   differences.between(@surroundings, now).map(path => "/{path}")
+}
+
+fn remove(root: Path) {
+  tasks.uncanceled(forever, () => {
+    allow_removal(root)
+    io.remove_tree(root, durable: false)
+  }) catch e {
+    Log.line("rehearse: the copy couldn't be removed: {e}")
+  }
 }
 
 // A read-only folder can't be emptied, and the copy mustn't be left behind.
