@@ -66,6 +66,9 @@ begin "a script that writes beside the folder" 'mv a "$UP/moved"'
 expect_refusal "would change $here/moved" data bin/job $anything
 [ ! -e moved ] || fail "it wrote outside the folder"
 
+begin "a script that opens up the folder above" 'chmod 777 "$UP"'
+expect_refusal "would change $here, which is outside" data bin/job $anything
+
 # README.md warns of this. The copy has no neighbors, so the rehearsal finds nothing to change.
 begin "a script that changes what's already beside the folder" 'cd "$(dirname "$PWD")"
 rm -f gone
