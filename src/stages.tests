@@ -46,6 +46,31 @@ test "a change beside the copy is a stray, even if it's taken back" {
   })
 }
 
+type Tweak = mode | user | group | time | attribute | mode_as_it_was
+
+test "any kind of change to anything around the copy is a stray" {
+  path = each("here", "here/bin", "here/bin/tidy.sh")
+  on_stage("bin/tidy.sh", stage => {
+    _ = tasks.sleep(1s)
+    top = io.Folder.open_to_edit(stage.root)
+    match each(Tweak.all) {
+      :mode => file_details.set_metadata(top, path, mode: 0o777)
+      :user => file_details.set_metadata(top, path, user: 7)
+      :group => file_details.set_metadata(top, path, group: 7)
+      :time => file_details.set_metadata(top, path, modified: FileTime.from_seconds(5))
+      :attribute => {
+        :ok(handle) = Disk.open(top.handle.below(path), :manage, :default) else panic("it's there")
+        expect FileControl.set_attribute(handle, "user.note", "x") == :done
+      }
+      :mode_as_it_was => {
+        file_details.set_metadata(top, path, mode: file_details.metadata_in(top, path)?.mode)
+      }
+    }
+
+    expect stage.stray_changes() == ["/{path}"]
+  })
+}
+
 test "the stage is removed, even with locked folders or after a failure" {
   does_fail = each(false, true)
   file_details.chmod("data/logs", 0o555)
