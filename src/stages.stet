@@ -10,14 +10,19 @@ import tasks
 import uuid
 import ./copying
 import ./differences
+import ./scan
 import ./scripts { Script }
-import ./snapshots { Snapshot }
+import ./snapshots { Snapshot, Stamp }
+
+// What shows that a path beside the copy has changed. Any change moves the stamp, unless it comes
+// in the same tick of the clock.
+data Marks { stamp: Stamp, modified: FileTime, mode: Int, owner: (Int, Int) }
 
 pub type Stage {
   root: Path,
   below_root: Text,  // Where the folder's copy is.
   program_below_root: Text,
-  surroundings: Map<Text, io.Stat>,
+  surroundings: Map<Text, Marks>,
   pub readonly folder: Path,
   pub readonly program: Text,
 }
@@ -95,11 +100,17 @@ pub fn Stage.read_program(self) -> List<u8> {
 }
 
 // Returns all that's on the stage, apart from the folder's copy.
-fn surroundings_of(top: io.Folder, below_root: Str) -> Map<Text, io.Stat> {
-  var found = Map<Text, io.Stat>()
-  found[""] = top.stat() else fail top.error("", :missing)
-  for entry in top.walk("", below => below != below_root) {
-    if entry.name != below_root { found[entry.name] = entry.stat }
+fn surroundings_of(top: io.Folder, below_root: Str) -> Map<Text, Marks> {
+  paths = top.walk("", below => below != below_root).map(entry => entry.name)
+  var found = Map<Text, Marks>()
+  for path in [""] + paths.filter(name => name != below_root) {
+    metadata = file_details.metadata_in(top, path) else fail top.error(path, :missing)
+    found[path] = Marks {
+      stamp: scan.stamp_of(metadata),
+      modified: metadata.modified,
+      mode: metadata.mode,
+      owner: (metadata.user, metadata.group),
+    }
   }
 
   found
