@@ -59,6 +59,10 @@ touch -d '40 days ago' data/logs/1.log
 expect_exit 0 data bin/job --scope logs --max-deletions 1
 expect_text "logs/1.log: deleted file"
 
+begin "a script that goes by access time" 'find logs -type f -atime -30 -delete'
+touch -a -d '90 days ago' data/logs/1.log
+expect_refusal "has -atime" data bin/job --scope logs --max-deletions 2
+
 begin "an edit that hides its size and time" 'touch -r a b; echo z > a; touch -r b a; chmod 700 .'
 expect_exit 0 data bin/job $anything
 expect_text "a: edited (contents)"
