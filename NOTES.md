@@ -10,7 +10,7 @@ None.
 4. A link that leads outside the folder causes a refusal.
 5. Each changed path is classified exactly once, and an unchanged path never is.
 6. Every difference between the rehearsal's changes and the real run's is reported as a surprise.
-7. Rehearsing a script that uses relative paths leaves the original folder as it was.
+7. Rehearsing a script that uses relative paths leaves the original folder as it was, apart from access times.
 8. A script or an argument with two dots that count, as README.md defines them, never gets a run, rehearsed or real.
 9. Both runs are of the same script with the same arguments, the rehearsal in a copy and the real run in the folder.
 10. Exit code 1 or 2 means that the real run wasn't started.
@@ -33,6 +33,7 @@ None.
 - If a path in the copy has the same device and inode as in the original, nothing is rehearsed, and the exit code is 2.
 - Two dots are reported after any other reasons for a refusal: once for each such line of the script, counted from 1, and then once for each such argument, in order. Only a line feed ends a line. If the folder or the script can't be read or locked, that comes first, with exit code 2.
 - An absolute path that leads into the folder is refused even in a comment of the script. Quotes and backslashes don't hide it, nor does an option that it touches, as in `-o/srv/books`.
+- A word that asks for access times counts even in a comment. The folder isn't read then, so no other reason for the refusal is given.
 - A run fails if it exits with a code other than 0, is killed, asks at the terminal, or leaves a process running for 2 seconds after it ends. That process is killed. There's no time limit.
 - The folder is locked with flock throughout, and a second run on it stops with exit code 2. A run on a folder above or below it isn't kept out.
 - SIGINT, SIGTERM or SIGHUP stops the script, which gets 10 seconds to clean up. The copy is removed, what a real run had done is reported, and the program ends by that signal. A second Ctrl-C, or another signal that ends the program, leaves the copy behind.

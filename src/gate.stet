@@ -28,6 +28,7 @@ pub type Objection =
   | argument_names_folder(argument: Text)
   | script_has_dots(line: Int)
   | argument_has_dots(argument: Text)
+  | asks_access_time(word: Text)
   | rehearsal_failed(Ending)
   | breach(Breach)
   | made_hazard(Hazard)

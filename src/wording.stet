@@ -120,6 +120,8 @@ pub fn of_objection(objection: Objection) -> Text {
       "line {line} of the script has .., which could lead outside the folder"
     :argument_has_dots(argument) =>
       "the argument {of_path(argument)} has .., which could lead outside the folder"
+    :asks_access_time(word) =>
+      "the script or an argument has {word}, but a rehearsal would reset the access times"
     :rehearsal_failed(ending) => "the rehearsal {of_ending(ending)}"
     :breach(breach) => of_breach(breach)
     :made_hazard(hazard) => "after the rehearsal, {of_hazard(hazard)}"

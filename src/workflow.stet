@@ -3,6 +3,7 @@ import io
 import system
 import tasks
 import ./absolute_paths
+import ./access_times
 import ./changes { Changes, classify, describes }
 import ./differences
 import ./dots
@@ -65,6 +66,12 @@ pub fn run(job: Job) -> Outcome {
   claim before rehearse(_, start) {
     last spellings_of(job, start) returned spellings
       and not gate.names_folder(start.script.bytes, job.arguments, spellings)
+  }
+
+  // A script that's found to go by access times is turned away before they're reset by a reading.
+  claim before scan.snapshot(_) {
+    last scripts.load(job.script) returned script
+      and access_times.asked_for(script.bytes, job.arguments).is_empty()
   }
 
   // No run, rehearsed or real, has two dots in its arguments or in the script as it was last read.
@@ -149,7 +156,13 @@ pub fn run(job: Job) -> Outcome {
 
   stages.check_apart_from(job.folder)
   _lock = lock(job.folder)
-  start = Start { script: scripts.load(job.script), folder: scan.snapshot(job.folder) }
+  program = scripts.load(job.script)
+  words = access_times.asked_for(program.bytes, job.arguments)
+  if not words.is_empty() {
+    return :refused(words.map(word => Objection.asks_access_time(word)))
+  }
+
+  start = Start { script: program, folder: scan.snapshot(job.folder) }
   var objections = gate.objections_to_start(start, job.arguments, spellings_of(job, start))
   if not objections.is_empty() { return :refused(objections) }
 
