@@ -2,8 +2,10 @@
 """Spells absolute paths in random ways, and lets the shell and the kernel say where each leads.
 
 A script or an argument must be refused before any run if its path leads into the folder, and must
-be rehearsed if it leads to a neighbor, however alike the two look.
+be rehearsed if it leads to a neighbor, however alike the two look. Some paths begin with the home
+folder, which may be above the folder, the folder itself or inside it.
 """
+import collections
 import os
 import random
 import subprocess
@@ -29,6 +31,9 @@ for number, place in enumerate(FOLDERS + NEIGHBORS):
     routes[place] = [f"{place}/logs/mark", f"link{number}/logs/mark", f"logs of {number}/mark",
                      f"mark{number}", f"{place.replace('disk', 'srv', 1)}/logs/mark"]
 os.symlink("disk", "srv")
+os.symlink(".", "o'brien")
+
+HOME_SPELLINGS = ["~", "$HOME", "${HOME}", '"$HOME"', '"${HOME}"']
 
 
 def spell(rng, path):
@@ -39,15 +44,26 @@ def spell(rng, path):
     return "".join(rng.choice(["/"] * 8 + ["//", "/./"]) + quote(name) for name in path.split("/")[1:])
 
 
+def spell_from_home(rng, route):
+    """Returns a value for HOME, which is some of the way along the route, and a path from there."""
+    names = route.split("/")
+    cut = rng.randrange(len(names))
+    home = "/".join([rng.choice([HERE, f"{HERE}/o'brien"]), *names[:cut]]) + rng.choice(["", "", "/"])
+    return home, rng.choice(HOME_SPELLINGS) + spell(rng, "/".join(["", *names[cut:]]))
+
+
 rng = random.Random(1)
-counts = {True: 0, False: 0}
-for _ in range(400):
+counts = collections.Counter()
+for is_from_home in [False] * 400 + [True] * 400:
     folder = rng.choice(FOLDERS)
     place = rng.choice([folder, rng.choice(NEIGHBORS)])
-    line = rng.choice(COMMANDS) % spell(rng, f"{HERE}/{rng.choice(routes[place])}")
+    route = rng.choice(routes[place])
+    home, path = spell_from_home(rng, route) if is_from_home else (HERE, spell(rng, f"{HERE}/{route}"))
+    os.environ["HOME"] = home
+    line = rng.choice(COMMANDS) % path
     reached = subprocess.run(["sh", "-c", line], cwd=folder, capture_output=True, text=True)
     if f"{place}\n" != reached.stdout:
-        continue  # The shell split it at a space.
+        continue  # The shell split it at a space, or left a tilde as it was.
 
     with open("job", "w") as job:
         job.write(f"#!/bin/sh\n{line}\n")
@@ -58,10 +74,10 @@ for _ in range(400):
     run = subprocess.run(command, capture_output=True, text=True)
 
     if place == folder:
-        assert run.returncode == 1 and run.stdout.startswith("REFUSED"), (line, run)
-        assert "relative path" in run.stdout, (line, run)
+        assert run.returncode == 1 and run.stdout.startswith("REFUSED"), (home, line, run)
+        assert "relative path" in run.stdout, (home, line, run)
     else:
-        assert run.returncode == 0 and reached.stdout in run.stdout, (line, run)
-    counts[place == folder] += 1
+        assert run.returncode == 0 and reached.stdout in run.stdout, (home, line, run)
+    counts[is_from_home, place == folder] += 1
 
-assert min(counts.values()) > 150, counts
+assert len(counts) == 4 and min(counts.values()) > 150, counts
