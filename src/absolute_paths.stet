@@ -1,5 +1,6 @@
 // Finds the absolute paths in a script or an argument by which a rehearsal would reach the
-// original.
+// original. One that begins with ~/, $HOME/ or ${HOME}/ counts as if HOME's value were written
+// there.
 import file_details
 import io
 import system
@@ -9,19 +10,26 @@ import ./snapshots { FileId, Snapshot }
 // Linux takes no longer path.
 const max_path_bytes = 4096
 
-// Whether the text has the absolute path `path` in it, other than as part of a longer name or the
-// end of another path.
-pub fn mentions(text: [u8], path: Str) -> Bool {
-  wanted = system.raw_name_bytes(path)
-  has_path(text, wanted) or has_path(unquoted(text), wanted)
+const quotes = ascii_set(`\"'`)
+
+// Returns HOME's value, unless it's unset or isn't absolute.
+pub fn home_folder() -> Text? {
+  home = try Env.get("HOME")
+  if home.starts_with("/") { "{home}" } else { none }
 }
 
-fn has_path(text: [u8], wanted: [u8]) -> Bool {
-  var from = 0
-  while from < text.size and text[from..].find_bytes(wanted) is some(offset) {
-    start = from + offset
-    if can_begin_at(text, start) and not is_in_name(text, start + wanted.size) { return true }
-    from = start + 1
+// Whether the text has the absolute path `path` in it, other than as part of a longer name or the
+// end of another path.
+pub fn mentions(text: [u8], path: Str, home: Text?) -> Bool {
+  wanted = system.raw_name_bytes(path)
+  has_path(text, wanted, home) or has_path(unquoted(text), wanted, home)
+}
+
+fn has_path(text: [u8], wanted: [u8], home: Text?) -> Bool {
+  for at, byte in text {
+    if byte != '/' { continue }
+    path = path_at(text, at, home, max_bytes: wanted.size + 1) else continue
+    if path.starts_with(wanted) and not is_in_name(path, wanted.size) { return true }
   }
 
   false
@@ -29,17 +37,38 @@ fn has_path(text: [u8], wanted: [u8]) -> Bool {
 
 // Returns the text's absolute paths that lead to something in the folder, each cut where it enters.
 // A place has endless spellings, so this asks the disk where each one leads.
-pub fn leading_into(folder: Snapshot, text: [u8]) -> List<Text> {
+pub fn leading_into(folder: Snapshot, text: [u8], home: Text?) -> List<Text> {
   inside = Set.of(folder.stamps.map((_, stamp) => stamp.id))
   var found = Set<Text>()
   for form in [copy text, unquoted(text)] {
-    for start, byte in form {
-      if byte != '/' or form.get(start - 1) == '/' or not can_begin_at(form, start) { continue }
-      if way_in(inside, form[start..].first_items(max_path_bytes)) is some(path) { found.add(path) }
+    for at, byte in form {
+      if byte != '/' or form.get(at - 1) == '/' { continue }
+      path = path_at(form, at, home, max_bytes: max_path_bytes) else continue
+      if way_in(inside, path) is some(spelling) { found.add(spelling) }
     }
   }
 
   found.keys()
+}
+
+// If the slash at `at` is the first of an absolute path, returns that path and what follows it, up
+// to `max_bytes` from the slash. One that begins with the home folder gets `home` in front.
+fn path_at(text: [u8], at: Size, home: Text?, max_bytes: Int) -> List<u8>? {
+  rest = text[at..].first_items(max_bytes)
+  if home is some(folder) and follows_home(text, at) {
+    return concat([system.raw_name_bytes(folder), rest])
+  }
+
+  if can_begin_at(text, at) { copy rest } else { none }
+}
+
+// Whether a path has only a word for the home folder before `at`. Quotes may follow the word, and
+// slashes may lead up to it, as in file://"$HOME"/data.
+fn follows_home(text: [u8], at: Size) -> Bool {
+  before = text[..at].trim_end_chars(quotes)
+  ["~", "$HOME", `${HOME}`].any(word => {
+    before.strip_suffix(word) is some(lead) and can_begin_at(text, lead.trim_end_chars("/").size)
+  })
 }
 
 // A name may have spaces and signs in it, so this tries each place where the path could end.
@@ -68,7 +97,7 @@ fn file_at(path: Str) -> FileId? {
 }
 
 // The text as a shell would pass it on, where /srv/old\ books is /srv/"old books".
-fn unquoted(text: [u8]) -> List<u8> { text.filter(byte => byte is not '\\' | '"' | '\'') }
+fn unquoted(text: [u8]) -> List<u8> { text.filter(byte => not quotes.has(byte)) }
 
 // A path can't begin right after a name, unless that's an option, as in -o/srv/data, or ends with
 // the dash of the shell's ${DIR-/srv/data}.

@@ -36,27 +36,35 @@ pub type Objection =
   | folder_changed(path: Text)
   | script_changed
 
-pub spec fn names_folder(script: [u8], arguments: [Text], spellings: [Text]) -> Bool {
+pub spec fn names_folder(script: [u8], arguments: [Text], spellings: [Text], home: Text?) -> Bool {
   any spelling in spellings {
-    absolute_paths.mentions(script, spelling) or any argument in arguments {
-      absolute_paths.mentions(system.raw_name_bytes(argument), spelling)
+    absolute_paths.mentions(script, spelling, home) or any argument in arguments {
+      absolute_paths.mentions(system.raw_name_bytes(argument), spelling, home)
     }
   }
 }
 
 // `spellings` are absolute paths of the folder, or of what's in it. By one of those, a rehearsal
 // would reach the original.
-pub fn objections_to_start(start: Start, arguments: [Text], spellings: [Text]) -> List<Objection> {
+pub fn objections_to_start(
+  start: Start,
+  arguments: [Text],
+  spellings: [Text],
+  home: Text?,
+) -> List<Objection> {
   claim result.is_empty()
     == (hazards.is_enclosed(start.folder)
-      and not names_folder(start.script.bytes, arguments, spellings)
+      and not names_folder(start.script.bytes, arguments, spellings, home)
       and dots.may_run(start.script.bytes, arguments))
   claim result.any(objection => objection is :script_has_dots(_) | :argument_has_dots(_))
     == not dots.may_run(start.script.bytes, arguments)
 
-  in_script = spellings.filter(spelling => absolute_paths.mentions(start.script.bytes, spelling))
+  in_script =
+    spellings.filter(spelling => absolute_paths.mentions(start.script.bytes, spelling, home))
   in_arguments = arguments.filter(argument => {
-    spellings.any(spelling => absolute_paths.mentions(system.raw_name_bytes(argument), spelling))
+    spellings.any(
+      spelling => absolute_paths.mentions(system.raw_name_bytes(argument), spelling, home)
+    )
   })
 
   dotted_lines = dots.lines_in_script(start.script.bytes)

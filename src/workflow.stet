@@ -62,10 +62,12 @@ pub fn run(job: Job) -> Outcome {
   claim before rehearse(_, _) { stages.check_apart_from(job.folder) returned _ }
   claim before rehearse(_, start) { hazards.is_enclosed(start.folder) }
 
-  // Neither the script nor an argument spells out an absolute path that leads into the folder.
+  // Neither the script nor an argument spells out an absolute path that leads into the folder,
+  // whether from the root or from the home folder.
   claim before rehearse(_, start) {
-    last spellings_of(job, start) returned spellings
-      and not gate.names_folder(start.script.bytes, job.arguments, spellings)
+    last absolute_paths.home_folder returned home
+      and last spellings_of(job, start, home) returned spellings
+      and not gate.names_folder(start.script.bytes, job.arguments, spellings, home)
   }
 
   // A script that's found to go by access times is turned away before they're reset by a reading.
@@ -163,7 +165,9 @@ pub fn run(job: Job) -> Outcome {
   }
 
   start = Start { script: program, folder: scan.snapshot(job.folder) }
-  var objections = gate.objections_to_start(start, job.arguments, spellings_of(job, start))
+  home = absolute_paths.home_folder()
+  spellings = spellings_of(job, start, home)
+  var objections = gate.objections_to_start(start, job.arguments, spellings, home)
   if not objections.is_empty() { return :refused(objections) }
 
   io.write_stdout(report.rehearsal_heading)
@@ -195,14 +199,14 @@ fn lock(folder: Path) -> io.Lock {
   }
 }
 
-fn spellings_of(job: Job, start: Start) -> List<Text> {
+fn spellings_of(job: Job, start: Start, home: Text?) -> List<Text> {
   claim if succeeds {
     last io.real_path(job.folder) returned real and result.has(real)
   }
 
   // No path goes on past a line feed, so none is made of two of these.
   texts = [start.script.bytes] + job.arguments.map(argument => system.raw_name_bytes(argument))
-  var spellings = absolute_paths.leading_into(start.folder, texts.join("\n".bytes))
+  var spellings = absolute_paths.leading_into(start.folder, texts.join("\n".bytes), home)
   _ = spellings.push_unique(io.real_path(job.folder))
   spellings
 }
