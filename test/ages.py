@@ -1,5 +1,5 @@
 #!/usr/bin/env python3
-"""Deletes files by each of find's tests of access and modification times, with and without us.
+"""Deletes files by each of find's tests of a file's times, with and without us.
 
 The program has to leave what the script alone would, or refuse it with every time as it was.
 """
@@ -12,6 +12,8 @@ DAY = 24 * 60 * 60
 BY_MODIFICATION = ["-mtime +30", "-mtime -30", "-mmin +600", "-newer mark", "-newermt yesterday"]
 BY_ACCESS = ["-atime +30", "-atime -30", "-amin +600", "-anewer mark", "-used -1",
              "-neweraa mark", "-neweram mark", "-newerat yesterday", "-newerma mark"]
+BY_CHANGE = ["-ctime +30", "-ctime -30", "-cmin +600", "-cnewer mark", "-newercc mark",
+             "-newercm mark", "-newerct yesterday", "-newermc mark", "-newerac mark", "-newerca mark"]
 
 
 def make_folder():
@@ -27,7 +29,7 @@ def access_times():
     return {name: os.stat(f"data/logs/{name}").st_atime_ns for name in os.listdir("data/logs")}
 
 
-for test in BY_MODIFICATION + BY_ACCESS:
+for test in BY_MODIFICATION + BY_ACCESS + BY_CHANGE:
     line = f"find logs -type f {test} -delete"
     with open("job", "w") as job:
         job.write(f"#!/bin/sh\n{line}\n")
@@ -45,3 +47,4 @@ for test in BY_MODIFICATION + BY_ACCESS:
             assert run.returncode == 0 and access_times().keys() == left_by_script, (line, run)
         else:
             assert run.returncode == 1 and access_times() == before, (line, run)
+            assert run.stdout.startswith("REFUSED"), (line, run)
