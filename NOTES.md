@@ -4,11 +4,10 @@
 Each of these has been tried, and does what it says today.
 
 1. **Should the script be confined?** With `--rehearse-only`, `find /srv -delete` still deletes real files, and so does a path from a variable or a sourced file. It's reported, but not undone. And `rm -f "$(dirname "$PWD")/x"` or `tar -C..` deletes a neighbor in the real run and is told OK. No search of the text can close this. Running both under a sandbox such as bubblewrap would, but it has to be installed, and scripts could no longer write anywhere else, such as a log.
-2. **Should a script that goes by change times be refused?** `find -ctime +30 -delete` finds nothing in the copy, so it passes any limit, and the real run then deletes files with exit code 3. It could be refused by its words, as `-atime` is.
-3. **Is it right to refuse a script that goes by access times?** It is refused now, since it could only pick the wrong files. Every other run still resets the folder's access times. Keeping them would take code in C, which nothing here could prove.
-4. **Should `chattr` flags and hard links count as edits?** `chattr +i a`, or `ln -f a b` where the two are identical, is told OK with no scope or limits. The first also leaves its copy of the file in the temporary folder. The copy has no flags, so a script that an append-only file stops halfway passes its rehearsal. Stet can't read the flags without C or another program.
-5. **Should `--scope '*/'` match only folders, as in a shell?** The slash is dropped, so it also lets a file at the top be deleted.
-6. **Should a SCRIPT that's a link keep the link's name?** It's started by its target's, so `rehearse books /usr/bin/unxz a` runs `xz a`, and compresses.
+2. **Is it right to refuse a script that goes by access times?** It is refused now, since it could only pick the wrong files. Every other run still resets the folder's access times. Keeping them would take code in C, which nothing here could prove.
+3. **Should `chattr` flags and hard links count as edits?** `chattr +i a`, or `ln -f a b` where the two are identical, is told OK with no scope or limits. The first also leaves its copy of the file in the temporary folder. The copy has no flags, so a script that an append-only file stops halfway passes its rehearsal. Stet can't read the flags without C or another program.
+4. **Should `--scope '*/'` match only folders, as in a shell?** The slash is dropped, so it also lets a file at the top be deleted.
+5. **Should a SCRIPT that's a link keep the link's name?** It's started by its target's, so `rehearse books /usr/bin/unxz a` runs `xz a`, and compresses.
 
 ## Rules that must always hold
 1. The real run never starts if the rehearsal failed.
@@ -22,7 +21,7 @@ Each of these has been tried, and does what it says today.
 9. Both runs are of the same script with the same arguments, the rehearsal in a copy and the real run in the folder.
 10. Exit code 1 or 2 means that the real run wasn't started.
 11. If a rehearsal changes the original, the user is told, however the run ends, unless the program is killed outright.
-12. A script that's found to name the folder through the user's home never gets a run, rehearsed or real.
+12. A script that's found to name the folder through the user's home, or to go by change times, never gets a run, rehearsed or real.
 
 ## Other rules
 - An edit is a new kind, contents, link target, mode, owner, access list or extended attribute, or a new modification time for anything but a folder. SELinux labels are ignored.
@@ -42,7 +41,7 @@ Each of these has been tried, and does what it says today.
 - Two dots are reported after any other reasons for a refusal: once for each such line of the script, counted from 1, and then once for each such argument, in order. Only a line feed ends a line. If the folder or the script can't be read or locked, that comes first, with exit code 2.
 - An absolute path that leads into the folder is refused even in a comment of the script. Quotes and backslashes don't hide it, nor does an option that it touches, as in `-o/srv/books`. If a disk fails while such a path is followed, the exit code is 2.
 - For a path from the home folder, the script's line gives the absolute path, and an argument's line gives the argument as it was typed. Slashes may come first, as in `file://$HOME/books`, but a name may not, as in `logs/~/books`.
-- A word that asks for access times counts even in a comment. The folder isn't read then, so no other reason for the refusal is given.
+- A word that asks for access or change times counts even in a comment, but only as a whole word of ASCII letters, digits, underscores and dashes. The folder isn't read then, so no other reason for the refusal is given. Each word gets one line, in order of first appearance, with the script before the arguments. One that asks for both, such as `-newerac`, gets the line on access times.
 - A run fails if it exits with a code other than 0, is killed, asks at the terminal, or leaves a process running for 2 seconds after it ends. That process is killed. There's no time limit.
 - The folder is locked with flock throughout, and a second run on it stops with exit code 2. A run on a folder above or below it isn't kept out.
 - SIGINT, SIGTERM or SIGHUP stops the script, which gets 10 seconds to clean up. The copy is removed, what a real run had done is reported, and the program ends by that signal. A second Ctrl-C, or another signal that ends the program, leaves the copy behind.

@@ -4,6 +4,7 @@ import ./absolute_paths
 import ./changes { Changes }
 import ./differences
 import ./dots
+import ./file_times { TimeWord }
 import ./hazards { Hazard }
 import ./launcher { Ending }
 import ./limits { Breach, Limits }
@@ -28,7 +29,7 @@ pub type Objection =
   | argument_names_folder(argument: Text)
   | script_has_dots(line: Int)
   | argument_has_dots(argument: Text)
-  | asks_access_time(word: Text)
+  | asks_for_time(TimeWord)
   | rehearsal_failed(Ending)
   | breach(Breach)
   | made_hazard(Hazard)

@@ -1,6 +1,7 @@
 // Puts each finding into one line of words.
 import system
 import ./changes { Change }
+import ./file_times
 import ./gate { Objection }
 import ./hazards { Hazard }
 import ./launcher { Ending }
@@ -110,6 +111,11 @@ pub fn of_breach(breach: Breach) -> Text {
   }
 }
 
+table why_lost(time: file_times.Kind) -> Str {
+  :access => "a rehearsal would reset the access times"
+  :change => "a copy can't keep the change times"
+}
+
 pub fn of_objection(objection: Objection) -> Text {
   match objection {
     :hazard(hazard) => of_hazard(hazard)
@@ -120,8 +126,7 @@ pub fn of_objection(objection: Objection) -> Text {
       "line {line} of the script has .., which could lead outside the folder"
     :argument_has_dots(argument) =>
       "the argument {of_path(argument)} has .., which could lead outside the folder"
-    :asks_access_time(word) =>
-      "the script or an argument has {word}, but a rehearsal would reset the access times"
+    :asks_for_time(word) => "the script or an argument has {word.text}, but {why_lost(word.kind)}"
     :rehearsal_failed(ending) => "the rehearsal {of_ending(ending)}"
     :breach(breach) => of_breach(breach)
     :made_hazard(hazard) => "after the rehearsal, {of_hazard(hazard)}"

@@ -3,10 +3,10 @@ import io
 import system
 import tasks
 import ./absolute_paths
-import ./access_times
 import ./changes { Changes, classify, describes }
 import ./differences
 import ./dots
+import ./file_times
 import ./gate { Objection, Present, Rehearsal, Run, Start }
 import ./hazards
 import ./launcher { Ending, Launcher }
@@ -70,10 +70,15 @@ pub fn run(job: Job) -> Outcome {
       and not gate.names_folder(start.script.bytes, job.arguments, spellings, home)
   }
 
-  // A script that's found to go by access times is turned away before they're reset by a reading.
+  // A script that's found to go by access or change times is turned away before the folder is read,
+  // and so gets no run.
   claim before scan.snapshot(_) {
     last scripts.load(job.script) returned script
-      and access_times.asked_for(script.bytes, job.arguments).is_empty()
+      and file_times.asked_for(script.bytes, job.arguments).is_empty()
+  }
+
+  claim before launcher.run(_, arguments, _) {
+    last scripts.load returned script and file_times.asked_for(script.bytes, arguments).is_empty()
   }
 
   // No run, rehearsed or real, has two dots in its arguments or in the script as it was last read.
@@ -159,9 +164,9 @@ pub fn run(job: Job) -> Outcome {
   stages.check_apart_from(job.folder)
   _lock = lock(job.folder)
   program = scripts.load(job.script)
-  words = access_times.asked_for(program.bytes, job.arguments)
+  words = file_times.asked_for(program.bytes, job.arguments)
   if not words.is_empty() {
-    return :refused(words.map(word => Objection.asks_access_time(word)))
+    return :refused(words.map(word => Objection.asks_for_time(word)))
   }
 
   start = Start { script: program, folder: scan.snapshot(job.folder) }
