@@ -1,5 +1,5 @@
 import ./changes { classify }
-import ./samples { file, tree }
+import ./samples { entry, file, folder, tree }
 
 // One change of each class, and a second deletion.
 fn sample_changes() -> Changes {
@@ -29,4 +29,43 @@ test "both ends of a rename have to be in the scope" {
 
 test "doing nothing fits any limits" {
   expect Limits { scope: Scope.parse([]) }.breaches(Changes()) == []
+}
+
+type Thing = nothing | file | link | folder | private_folder | full_folder
+
+// The same thing under another name is a rename.
+fn tree_of(a: Thing, b: Thing) -> Entries {
+  var entries = Entries()
+  for (name, thing) in [("a", a), ("b", b)] {
+    entries[name] = match thing {
+      :nothing => continue
+      :file => file("1")
+      :link => entry(:link("."))
+      :folder | :full_folder => folder()
+      :private_folder => entry(:folder, mode: 0o700)
+    }
+
+    if thing is :full_folder { entries["{name}/file"] = file("1") }
+  }
+
+  entries
+}
+
+test "a pattern that ends in a slash allows any change but one to a file or a link at the top" {
+  before = tree_of(each(Thing.all), each(Thing.all))
+  after = tree_of(each(Thing.all), each(Thing.all))
+  changes = classify(before, after)
+  outside = ["a", "b"].filter(name => {
+    changes.has(name)
+      and [before, after].any(
+        entries => entries.get(name)?.state.contents is some(:file(_) | :link(_))
+      )
+  })
+
+  for pattern in ["*/", "**/", "./?/", `{a,b}/`] {
+    limits = Limits { ..exact([copy pattern]), additions: 4, edits: 4, renames: 4, deletions: 4 }
+    expect limits.breaches(changes) == outside.map(name => Breach.out_of_scope(name))
+    expect Limits { ..limits, scope: Scope.parse([pattern.trim_suffix("/")]) }.breaches(changes)
+      == []
+  }
 }

@@ -27,6 +27,9 @@ SCOPES = {
     "{a,dd}": r"(a|dd)(/.*)?",
 }
 
+# Each --scope that ends in a slash, and the names of the folders that it matches.
+FOLDER_SCOPES = {"*/": r"[^/]+", "d/*/": r"d/[^/]+", "**/": r"(?!\.$).+", "{a,n,dd}/": r"a|n|dd"}
+
 Entry = collections.namedtuple("Entry", "state time")
 
 
@@ -53,6 +56,9 @@ def random_command(rng):
         f"mkdir {new}",
         f"ln -sfT z {rng.choice([new, 'link'])}",
         f"chmod 750 {rng.choice([file, folder, '.'])}",
+        f"rm -r {file}; mkdir {file}; touch {file}/c",
+        f"rm -r {folder}; echo 1 > {folder}",
+        f"ln -sT d {new}",
         f"touch {rng.choice([file, folder])}",
     ])
 
@@ -107,6 +113,14 @@ def classify(before, after):
     return changes
 
 
+def covers(pattern, path, before, after):
+    if pattern in SCOPES:
+        return re.fullmatch(SCOPES[pattern], path)
+    is_folder = all(stat.S_ISDIR(tree[path].state[0]) for tree in (before, after) if path in tree)
+    folders = [path[:at] for at, char in enumerate(path) if char == "/"] + [path] * is_folder
+    return any(re.fullmatch(FOLDER_SCOPES[pattern], folder) for folder in folders)
+
+
 def listing(changes):
     return sorted(
         (path, kind, detail if kind == "renamed" else "")
@@ -129,15 +143,16 @@ def try_case(rng):
     os.chmod("job", 0o755)
 
     before, times = read("data"), change_times("data")
-    rehearsed = classify(before, left_by(rehearsal, "rehearsed"))
+    tried = left_by(rehearsal, "rehearsed")
+    rehearsed = classify(before, tried)
     left = left_by(real, "real")
     done = classify(before, left)
 
     counts = collections.Counter(kind for kind, _ in rehearsed.values())
     limits = {kind: max(counts[kind] + rng.choice([-1, 0, 0, 0, 1]), 0) for kind in CLASSES}
-    scope = ["."] if rng.random() < 0.5 else rng.sample(sorted(SCOPES), 2)
+    scope = ["."] if rng.random() < 0.5 else rng.sample([*SCOPES, *FOLDER_SCOPES], 2)
     over = [CLASSES[kind] for kind in CLASSES if counts[kind] > limits[kind]]
-    outside = [path for path in rehearsed if not any(re.fullmatch(SCOPES[s], path) for s in scope)]
+    outside = [path for path in rehearsed if not any(covers(s, path, before, tried) for s in scope)]
     surprises = [path for path in {*rehearsed, *done} if rehearsed.get(path) != done.get(path)]
 
     options = [f"--scope={pattern}" for pattern in scope]
@@ -167,7 +182,7 @@ def try_case(rng):
 
 
 start, seen = os.getcwd(), collections.Counter()
-for seed in range(300):
+for seed in range(400):
     os.mkdir(f"{start}/case{seed}")
     os.chdir(f"{start}/case{seed}")
     seen.update(try_case(random.Random(seed)))
