@@ -6,8 +6,7 @@ Each of these has been tried, and does what it says today.
 1. **Should the script be confined?** With `--rehearse-only`, `find /srv -delete` still deletes real files, and so does a path from a variable or a sourced file. It's reported, but not undone. And `rm -f "$(dirname "$PWD")/x"` or `tar -C..` deletes a neighbor in the real run and is told OK. No search of the text can close this. Running both under a sandbox such as bubblewrap would, but it has to be installed, and scripts could no longer write anywhere else, such as a log.
 2. **Is it right to refuse a script that goes by access times?** It is refused now, since it could only pick the wrong files. Every other run still resets the folder's access times. Keeping them would take code in C, which nothing here could prove.
 3. **Should `chattr` flags and hard links count as edits?** `chattr +i a`, or `ln -f a b` where the two are identical, is told OK with no scope or limits. The first also leaves its copy of the file in the temporary folder. The copy has no flags, so a script that an append-only file stops halfway passes its rehearsal. Stet can't read the flags without C or another program.
-4. **Should `--scope '*/'` match only folders, as in a shell?** The slash is dropped, so it also lets a file at the top be deleted.
-5. **Should a SCRIPT that's a link keep the link's name?** It's started by its target's, so `rehearse books /usr/bin/unxz a` runs `xz a`, and compresses.
+4. **Should a SCRIPT that's a link keep the link's name?** It's started by its target's, so `rehearse books /usr/bin/unxz a` runs `xz a`, and compresses.
 
 ## Rules that must always hold
 1. The real run never starts if the rehearsal failed.
@@ -22,6 +21,7 @@ Each of these has been tried, and does what it says today.
 10. Exit code 1 or 2 means that the real run wasn't started.
 11. If a rehearsal changes the original, the user is told, however the run ends, unless the program is killed outright.
 12. A script that's found to name the folder through the user's home, or to go by change times, never gets a run, rehearsed or real.
+13. A scope pattern that ends in a slash never allows a change to a file or link that isn't below a folder that it matches.
 
 ## Other rules
 - An edit is a new kind, contents, link target, mode, owner, access list or extended attribute, or a new modification time for anything but a folder. SELinux labels are ignored.
@@ -29,6 +29,7 @@ Each of these has been tried, and does what it says today.
 - Among identical files, renames are paired by name first, and then in order of their paths.
 - Folders and links count toward the limits as files do. Moving a folder is one rename for it and one for each path in it.
 - Both ends of a rename have to be in the scope. Only `--scope .` covers the folder's own mode and owner.
+- What's below a matched folder is in the scope even if that folder was a file before the run, or is one after it. `logs/**/` matches the folders below logs, and not logs itself. A slash can't end an alternative in braces, so write `{a,b}/`.
 - A scope pattern can't be absolute, have `..` in it or begin with `!`. An option other than `--scope` can't be given twice.
 - Two runs are compared without their modification times.
 - A link leads outside if it's absolute, even to a place in the folder, or if it climbs out and back in. So does a hard link whose file has a name elsewhere. A link that dangles inside the folder is fine.

@@ -6,11 +6,20 @@ pub type Change =
   | added(State)
   | edited(was: State, now: State)
   | deleted(State)
-  | renamed_to(Text)
-  | renamed_from(Text)
+  | renamed_to(Text, State)
+  | renamed_from(Text, State)
 
 // A path is a key, so it can't be in two classes.
 pub type Changes = Map<Text, Change>
+
+// Whether the path is a folder wherever it exists, before the run and after it.
+pub fn Change.is_of_folder(self) -> Bool {
+  match self {
+    :edited(was, now) => was.contents is :folder and now.contents is :folder
+    :added(state) | :deleted(state) | :renamed_to(_, state) | :renamed_from(_, state) =>
+      state.contents is :folder
+  }
+}
 
 spec fn is_changed(path: Text, before: Entries, after: Entries) -> Bool {
   match (before.get(path), after.get(path)) {
@@ -34,8 +43,9 @@ spec fn is_true_of(change: Change, path: Text, before: Entries, after: Entries) 
     :added(now) => not before.has(path) and after.get(path)?.state == now
     :edited(was, now) => before.get(path)?.state == was and after.get(path)?.state == now
     :deleted(was) => before.get(path)?.state == was and not after.has(path)
-    :renamed_to(to) => has_moved(path, to, before, after)
-    :renamed_from(from) => has_moved(from, path, before, after)
+    :renamed_to(to, was) => has_moved(path, to, before, after) and before.get(path)?.state == was
+    :renamed_from(from, now) =>
+      has_moved(from, path, before, after) and after.get(path)?.state == now
   }
 }
 
@@ -43,8 +53,8 @@ spec fn is_true_of(change: Change, path: Text, before: Entries, after: Entries) 
 spec fn are_renames_paired(changes: Changes) -> Bool {
   every path, change in changes {
     match change {
-      :renamed_to(to) => changes.get(to) is some(:renamed_from(back)) and back == path
-      :renamed_from(from) => changes.get(from) is some(:renamed_to(back)) and back == path
+      :renamed_to(to, _) => changes.get(to) is some(:renamed_from(back, _)) and back == path
+      :renamed_from(from, _) => changes.get(from) is some(:renamed_to(back, _)) and back == path
       else => true
     }
   }
@@ -122,8 +132,8 @@ fn pair_renames(edit changes: Changes, before: Entries, after: Entries, keeps_na
       panic("a rename's source is a deleted path with the same entry")
     }
 
-    changes[from] = :renamed_to(to)
-    changes[to] = :renamed_from(from)
+    changes[from] = :renamed_to(to, now.state)
+    changes[to] = :renamed_from(from, now.state)
   }
 }
 

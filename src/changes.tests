@@ -5,8 +5,8 @@ fn summary(before: [(Str, Entry)], after: [(Str, Entry)]) -> Text {
     :added(_) => some("+{path}")
     :edited(_, _) => some("~{path}")
     :deleted(_) => some("-{path}")
-    :renamed_to(to) => some("{path}>{to}")
-    :renamed_from(_) => none
+    :renamed_to(to, _) => some("{path}>{to}")
+    :renamed_from(_, _) => none
   })
 
   lines.sorted().join(" ")

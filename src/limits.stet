@@ -19,11 +19,11 @@ pub type Breach = out_of_scope(path: Text) | over_limit(Class, count: Int, limit
 
 // A rename is counted once, at its old path.
 pub table counts_as(change: Change, class: Class) -> Bool {
-  :added(_)      | :additions => true
-  :edited(_, _)  | :edits     => true
-  :renamed_to(_) | :renames   => true
-  :deleted(_)    | :deletions => true
-  _              | _          => false
+  :added(_)         | :additions => true
+  :edited(_, _)     | :edits     => true
+  :renamed_to(_, _) | :renames   => true
+  :deleted(_)       | :deletions => true
+  _                 | _          => false
 }
 
 pub fn count_of(changes: Changes, class: Class) -> Int {
@@ -31,10 +31,10 @@ pub fn count_of(changes: Changes, class: Class) -> Int {
 }
 
 pub spec fn Limits.allows(self, changes: Changes) -> Bool {
-  (every path, _ in changes { @scope.covers(path) })
+  (every path, change in changes { @scope.covers(path, change.is_of_folder()) })
     and changes.count((_, change) => change is :added(_)) <= @additions
     and changes.count((_, change) => change is :edited(_, _)) <= @edits
-    and changes.count((_, change) => change is :renamed_to(_)) <= @renames
+    and changes.count((_, change) => change is :renamed_to(_, _)) <= @renames
     and changes.count((_, change) => change is :deleted(_)) <= @deletions
 }
 
@@ -43,7 +43,7 @@ pub fn Limits.breaches(self, changes: Changes) -> List<Breach> {
 
   var found: List<Breach> = changes.keys()
     .sorted()
-    .filter(path => not @scope.covers(path))
+    .filter(path => not @scope.covers(path, changes[path].is_of_folder()))
     .map(path => Breach.out_of_scope(path))
   check_count(edit found, changes, :additions, @additions)
   check_count(edit found, changes, :edits, @edits)
@@ -68,6 +68,11 @@ pub proof fn same_changes_fit_alike(limits: Limits, first: Changes, second: Chan
   }
 }
 
+spec fn is_only_a_folder(path: Text, before: Entries, after: Entries) -> Bool {
+  before.get(path)?.state.contents is none | some(:folder)
+    and after.get(path)?.state.contents is none | some(:folder)
+}
+
 // Whatever is outside the scope is still there as it was, and nothing has appeared there.
 pub proof fn nothing_outside_the_scope_changes(
   limits: Limits,
@@ -76,8 +81,23 @@ pub proof fn nothing_outside_the_scope_changes(
   after: Entries,
   path: Text,
 ) {
-  require describes(changes, before, after), limits.allows(changes), not limits.scope.covers(path)
+  require describes(changes, before, after), limits.allows(changes)
+  require not limits.scope.covers(path, is_only_a_folder(path, before, after))
   claim after.get(path)?.state == before.get(path)?.state
+}
+
+// Patterns that end in a slash let no file or link change or appear, unless it's below a folder
+// that one of them matches.
+pub proof fn a_slash_spares_other_files(
+  limits: Limits,
+  changes: Changes,
+  before: Entries,
+  after: Entries,
+  path: Text,
+) {
+  require describes(changes, before, after), limits.allows(changes), limits.scope.has_only_slashes()
+  require not is_only_a_folder(path, before, after), not limits.scope.matches_folder_above(path)
+  claim not changes.has(path)
 }
 
 // If no deletion or edit is allowed, all that the folder held is still in it, if under a new name.
@@ -90,6 +110,6 @@ pub proof fn nothing_is_lost_by_default(
 ) {
   require describes(changes, before, after), limits.allows(changes), before.has(path)
   require limits.deletions == 0, limits.edits == 0
-  claim after.get(if changes.get(path) is some(:renamed_to(to)) { to } else { path })?.state
+  claim after.get(if changes.get(path) is some(:renamed_to(to, _)) { to } else { path })?.state
     == before[path].state
 }

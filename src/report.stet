@@ -17,7 +17,7 @@ pub fn of_changes(run_name: Str, changes: Changes) -> Text {
   var text = "The {run_name} made {counts.join(", ")}:\n"
   for path in changes.keys().sorted() {
     change = changes[path]
-    if change is :renamed_from(_) { continue }  // It's on the line of its old path.
+    if change is :renamed_from(_, _) { continue }  // It's on the line of its old path.
     text.add("  {wording.of_path(path)}: {wording.of_change(change)}\n")
   }
 

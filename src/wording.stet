@@ -44,8 +44,8 @@ pub fn of_change(change: Change) -> Text {
     :edited(was, now) =>
       "edited ({if was == now { "time only" } else { contrast(was, now, "to") }})"
     :deleted(was) => "deleted {kind(was)}"
-    :renamed_to(to) => "renamed to {of_path(to)}"
-    :renamed_from(from) => "renamed from {of_path(from)}"
+    :renamed_to(to, _) => "renamed to {of_path(to)}"
+    :renamed_from(from, _) => "renamed from {of_path(from)}"
   }
 }
 

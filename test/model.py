@@ -28,7 +28,7 @@ SCOPES = {
 }
 
 # Each --scope that ends in a slash, and the names of the folders that it matches.
-FOLDER_SCOPES = {"*/": r"[^/]+", "d/*/": r"d/[^/]+", "**/": r"(?!\.$).+", "{a,n,dd}/": r"a|n|dd"}
+FOLDER_SCOPES = {"*/": r"[^/]+", "d/*/": r"d/[^/]+", "**/": r".+", "{a,n,dd}/": r"a|n|dd"}
 
 Entry = collections.namedtuple("Entry", "state time")
 
@@ -116,6 +116,8 @@ def classify(before, after):
 def covers(pattern, path, before, after):
     if pattern in SCOPES:
         return re.fullmatch(SCOPES[pattern], path)
+    if path == ".":
+        return False
     is_folder = all(stat.S_ISDIR(tree[path].state[0]) for tree in (before, after) if path in tree)
     folders = [path[:at] for at, char in enumerate(path) if char == "/"] + [path] * is_folder
     return any(re.fullmatch(FOLDER_SCOPES[pattern], folder) for folder in folders)
