@@ -68,6 +68,9 @@ pub fn objections_to_start(
     )
   })
 
+  prove names_folder(start.script.bytes, arguments, spellings, home)
+    == not (in_script.is_empty() and in_arguments.is_empty())
+
   dotted_lines = dots.lines_in_script(start.script.bytes)
   dotted_arguments = arguments.filter(argument => dots.are_in_argument(argument))
 
