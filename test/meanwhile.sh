@@ -38,6 +38,21 @@ for edit in 'echo z > data/b' 'touch data/new' 'rm data/logs/1.log' 'chmod 700 d
   [ -e data/a ] || fail "the real run happened"
 done
 
+for edit in 'ln -sfn twin bin/job' 'ln -sfn twin bin/job; ln -sfn middle bin/job' \
+  'ln -sfn twin bin/middle' 'echo >> bin/target'; do
+  begin "during the rehearsal of a link, $edit" "rm a; $pause"
+  cp -p bin/job bin/twin
+  mv bin/job bin/target
+  ln -s target bin/middle
+  ln -s middle bin/job
+  start_and_wait_for_pause
+  eval "$edit"
+  touch signs/go
+  expect_end 1
+  expect_text "! the script has changed since the rehearsal began"
+  [ -e data/a ] || fail "the real run happened"
+done
+
 begin "a second run" "echo once >> a; $pause"
 start_and_wait_for_pause
 code=0
