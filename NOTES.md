@@ -6,7 +6,6 @@ Each of these has been tried, and does what it says today.
 1. **Should the script be confined?** With `--rehearse-only`, `find /srv -delete` still deletes real files, and so does a path from a variable or a sourced file. It's reported, but not undone. And `rm -f "$(dirname "$PWD")/x"` or `tar -C..` deletes a neighbor in the real run and is told OK. No search of the text can close this. Running both under a sandbox such as bubblewrap would, but it has to be installed, and scripts could no longer write anywhere else, such as a log.
 2. **Is it right to refuse a script that goes by access times?** It is refused now, since it could only pick the wrong files. Every other run still resets the folder's access times. Keeping them would take code in C, which nothing here could prove.
 3. **Should `chattr` flags and hard links count as edits?** `chattr +i a`, or `ln -f a b` where the two are identical, is told OK with no scope or limits. The first also leaves its copy of the file in the temporary folder. The copy has no flags, so a script that an append-only file stops halfway passes its rehearsal. Stet can't read the flags without C or another program.
-4. **Should a SCRIPT that's a link keep the link's name?** It's started by its target's, so `rehearse books /usr/bin/unxz a` runs `xz a`, and compresses.
 
 ## Rules that must always hold
 1. The real run never starts if the rehearsal failed.
@@ -17,7 +16,7 @@ Each of these has been tried, and does what it says today.
 6. Every difference between the rehearsal's changes and the real run's is reported as a surprise.
 7. Rehearsing a script that uses relative paths leaves the original folder as it was, apart from access times.
 8. A script or an argument with two dots that count, as README.md defines them, never gets a run, rehearsed or real.
-9. Both runs are of the same script with the same arguments, the rehearsal in a copy and the real run in the folder.
+9. Both runs are of the same script, under the name that the user gave and with the same arguments, the rehearsal in a copy and the real run in the folder.
 10. Exit code 1 or 2 means that the real run wasn't started.
 11. If a rehearsal changes the original, the user is told, however the run ends, unless the program is killed outright.
 12. A script that's found to name the folder through the user's home, or to go by change times, never gets a run, rehearsed or real.
@@ -37,6 +36,7 @@ Each of these has been tried, and does what it says today.
 - A disk that's mounted inside the folder counts as part of it.
 - Any change to the original counts against the starting state, even one that was undone or is outside the scope. Files outside the folder that the script reads aren't watched.
 - The rehearsal runs a copy of the script, so a helper that's beside it and outside the folder isn't there. A script that climbs out without two dots that count is refused if its rehearsal changes anything around the copy.
+- If SCRIPT is a link, the folder part of `$0` is the link's own folder, and `readlink -f "$0"` gives the file, or its copy in the rehearsal. Replacing that link counts as a change of the script, even if it ends up pointing where it did.
 - A script in the folder that's saved while the folder is being read isn't rehearsed. It's refused for its two dots if it now has any, and otherwise as changed.
 - If a path in the copy has the same device and inode as in the original, nothing is rehearsed, and the exit code is 2.
 - Two dots are reported after any other reasons for a refusal: once for each such line of the script, counted from 1, and then once for each such argument, in order. Only a line feed ends a line. If the folder or the script can't be read or locked, that comes first, with exit code 2.

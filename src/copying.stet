@@ -40,7 +40,11 @@ fn Copier.fill(edit self, from: io.Folder, to: io.Folder, folder_path: Str) {
         finish(file, file.handle, path, entry)
         file.close()
       }
-      :link(target) => make_link(to, name, target, path, entry)
+      :link(target) => {
+        make_link(to, name, target)
+        set_owner(to, name, path, entry)
+        file_details.set_metadata(to, name, modified: entry.modified)
+      }
       :special => panic("a folder with a special file is refused before it's copied")
     }
   }
@@ -51,14 +55,11 @@ fn Copier.fill(edit self, from: io.Folder, to: io.Folder, folder_path: Str) {
 }
 
 // The target is kept byte for byte, which `file_details.make_symlink_below` wouldn't do for a/../b.
-fn make_link(parent: io.Folder, name: Str, target: Str, path: Str, entry: Entry) {
+pub fn make_link(parent: io.Folder, name: Str, target: Str) {
   (target_bytes, name_bytes) = (system.raw_name_bytes(target), system.raw_name_bytes(name))
   if FileControl.any_link_in(target_bytes, parent.handle, name_bytes) is :failed(reason) {
     fail parent.error(name, reason)
   }
-
-  set_owner(parent, name, path, entry)
-  file_details.set_metadata(parent, name, modified: entry.modified)
 }
 
 // The owner comes first, since setting it clears set-ID bits and capabilities. The mode comes after

@@ -10,7 +10,13 @@ fn stamp(inode: Int) -> Stamp {
 fn start_with(script: Str) -> Start {
   Start {
     folder: Snapshot { entries: tree([("a", file("a"))]), stamps: Map.of_pairs([("a", stamp(1))]) },
-    script: Script { location: "/bin/tidy", bytes: copy script.bytes, stamp: stamp(2) },
+    script: Script {
+      location: "/bin/tidy",
+      location_stamp: stamp(2),
+      target: "/bin/tidy",
+      target_stamp: stamp(2),
+      bytes: copy script.bytes,
+    },
   }
 }
 

@@ -12,7 +12,7 @@ import ./copying
 import ./differences
 import ./scan
 import ./scripts { Script }
-import ./snapshots { Snapshot, Stamp }
+import ./snapshots { Snapshot, Stamp, name_of }
 
 // What shows that a path beside the copy has changed. Any change moves the stamp, unless it comes
 // in the same tick of the clock.
@@ -21,7 +21,6 @@ data Marks { stamp: Stamp, modified: FileTime, mode: Int, owner: (Int, Int) }
 pub type Stage {
   root: Path,
   below_root: Text,  // Where the folder's copy is.
-  program_below_root: Text,
   surroundings: Map<Text, Marks>,
   pub readonly folder: Path,
   pub readonly program: Text,
@@ -74,10 +73,17 @@ fn set_up(root: Path, original: Path, snapshot: Snapshot, script: Script) -> Sta
   top.make_folders(below_root, durable: false)
   copying.copy_folder(io.Folder.open_to_read(original), top.subfolder(below_root), snapshot)
 
-  program = script.location.trim_prefix("/")
-  if not program.starts_with("{below_root}/") {
-    if program.cut_last('/') is (parent, some(_)) { top.make_folders(parent, durable: false) }
-    top.save_new(program, script.bytes, mode: 0o700, durable: false)
+  // What's in the folder has been copied with it.
+  if not script.target.starts_with("/{below_root}/") {
+    parent = make_parent(root, script.target)
+    parent.save_new(name_of(script.target), script.bytes, mode: 0o700, durable: false)
+  }
+
+  // This link is absolute, so that its text leads to the stage from any working folder.
+  real_root = io.real_path(root)
+  if script.location != script.target and not script.location.starts_with("/{below_root}/") {
+    parent = make_parent(root, script.location)
+    copying.make_link(parent, name_of(script.location), "{real_root}{script.target}")
   }
 
   // With old times, even a change in this tick of the clock shows.
@@ -88,16 +94,22 @@ fn set_up(root: Path, original: Path, snapshot: Snapshot, script: Script) -> Sta
   Stage {
     root,
     folder: root.inside(below_root) else panic("a real path other than / has only plain names"),
-    program: "{io.real_path(root)}/{program}",
+    program: "{real_root}{script.location}",
     surroundings: surroundings_of(top, below_root),
-    program_below_root: program,
     below_root,
   }
 }
 
-pub fn Stage.read_program(self) -> List<u8> {
-  io.Folder.open_to_read(@root).read(@program_below_root)
+// Makes the folder on the stage that's to hold the copy of an absolute path.
+fn make_parent(root: Path, path: Str) -> io.Folder {
+  top = io.Folder.open_to_edit(root)
+  (parent, some(_)) = path.trim_prefix("/").cut_last('/') else return top
+  top.make_folders(parent, durable: false)
+  top.subfolder(parent)
 }
+
+// Reads through any link, as starting the program will.
+pub fn Stage.read_program(self) -> List<u8> { io.read(system.any_path(@program)) }
 
 // Returns all that's on the stage, apart from the folder's copy.
 fn surroundings_of(top: io.Folder, below_root: Str) -> Map<Text, Marks> {

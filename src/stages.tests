@@ -19,7 +19,7 @@ with Fs, Disk, FileInfo, FileControl = sample_disk(),
 data Broken {}
 
 fn on_stage<E>(script: Path, work: fn(Stage) fails E | io.Error) {
-  file_details.chmod(script, 0o755)
+  file_details.chmod(file_details.resolve_link(script), 0o755)
   with_stage("data", scan.snapshot("data"), scripts.load(script), work)
 }
 
@@ -32,6 +32,20 @@ test "the folder and the script keep their places relative to each other" {
     expect io.read(system.any_path(stage.program)) == io.read(script)
     expect scan.snapshot(stage.folder).entries == scan.snapshot("data").entries
     expect file_details.metadata(stage.root, follow: false)?.mode == 0o700
+  })
+}
+
+test "a link to the script keeps its name, and leads to the script's copy" {
+  (target, link) =
+    (each("here/data/own.sh", "here/bin/tidy.sh", "top.sh"), each("here/list", "list"))
+  io.save("/top.sh", "top")
+  file_details.make_symlink(system.any_path("/{target}"), system.any_path("/{link}"))
+  on_stage(system.any_path("/{link}"), stage => {
+    root = io.real_path(stage.root)
+    expect stage.program == "{root}/{link}"
+    expect io.real_path(system.any_path(stage.program)) == "{root}/{target}"
+    expect stage.read_program() == io.read(system.any_path("/{target}"))
+    expect stage.stray_changes() == []
   })
 }
 

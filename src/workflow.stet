@@ -107,6 +107,11 @@ pub fn run(job: Job) -> Outcome {
   // Both runs get the job's arguments.
   claim before launcher.run(_, arguments, _) { arguments == job.arguments }
 
+  // Both runs start the script under the name that the job gives it.
+  claim before launcher.run(program, _, _) {
+    program.ends_with("/{snapshots.name_of(job.script.display())}")
+  }
+
   // The rehearsal is one run, in a copy. The only other is of the script that was last read, in the
   // job's folder.
   claim before launcher.run(program, _, folder) {
@@ -284,7 +289,8 @@ fn rehearse_on(stage: Stage, job: Job, start: Start) -> Rehearsal {
 
   if gate.shared_path(copied, start.folder) is some(path) { fail CopyIsOriginal { path } }
 
-  // A script in the folder is copied with it, and may have been edited since it was searched.
+  // A script in the folder is copied with it, and may have been edited since it was searched. If
+  // it's a link, it may have been pointed elsewhere.
   program = stage.read_program()
   objections = dots.lines_in_script(program).map(line => Objection.script_has_dots(line))
   if not objections.is_empty() { fail CopyRefused { objections } }

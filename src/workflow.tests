@@ -410,6 +410,19 @@ test "nothing is rehearsed in a copy that's the original, or that shares a file 
   }
 }
 
+test "a link in the folder isn't rehearsed if it was pointed elsewhere after the search" {
+  job = Job { ..sample_job(), script: "data/job" }
+  file_details.chmod("data/a", 0o755)
+  file_details.make_symlink("a", job.script)
+  script = scripts.load(job.script)
+  io.remove(job.script)
+  file_details.make_symlink("b", job.script)
+  start = Start { script, folder: scan.snapshot(job.folder) }
+  with Launcher = FakeScript { rehearsal: [], real: [] } {
+    expect rehearse(job, start) fails CopyRefused { objections: [:script_changed] }
+  }
+}
+
 test "nothing is rehearsed in a copy that has lost something without a word" {
   job = sample_job()
   expect FileControl.set_attribute(io.open_to_write("data/b").handle, "user.note", "x") == :done

@@ -50,8 +50,8 @@ ln -s job bin/shortcut
 SEEN=$here/seen expect_exit 0 data bin/shortcut one 'two words'
 sed "s|$here/private/[^/]*|STAGE|g" seen > seen.plain
 diff - seen.plain <<END
-STAGE$here/bin/job in STAGE$here/data with 2 one two words
-$here/bin/job in $here/data with 2 one two words
+STAGE$here/bin/shortcut in STAGE$here/data with 2 one two words
+$here/bin/shortcut in $here/data with 2 one two words
 END
 
 begin "a script that goes by age" 'find logs -type f -mtime +30 -delete'
