@@ -3,9 +3,7 @@
 ## Open questions
 Each of these has been tried, and does what it says today.
 
-1. **Should the script be confined?** With `--rehearse-only`, `find /srv -delete` still deletes real files, and so does a path from a variable or a sourced file. It's reported, but not undone. And `rm -f "$(dirname "$PWD")/x"` or `tar -C..` deletes a neighbor in the real run and is told OK. No search of the text can close this. Running both under a sandbox such as bubblewrap would, but it has to be installed, and scripts could no longer write anywhere else, such as a log.
-2. **Is it right to refuse a script that goes by access times?** It is refused now, since it could only pick the wrong files. Every other run still resets the folder's access times. Keeping them would take code in C, which nothing here could prove.
-3. **Should `chattr` flags and hard links count as edits?** `chattr +i a`, or `ln -f a b` where the two are identical, is told OK with no scope or limits. The first also leaves its copy of the file in the temporary folder. The copy has no flags, so a script that an append-only file stops halfway passes its rehearsal. Stet can't read the flags without C or another program.
+1. **Should a compiled program be searched for paths from the home folder?** It is, as it's searched for absolute paths. Debian's /bin/sh has `$HOME/.profile` in it, so `rehearse ~ /bin/sh …` is refused whatever its arguments, as it would be for any folder that holds that file. A `#!/bin/sh` script isn't, and nor is a folder below the home, such as ~/books.
 
 ## Rules that must always hold
 1. The real run never starts if the rehearsal failed.
