@@ -39,7 +39,7 @@ Each of these has been tried, and does what it says today.
 - If a path in the copy has the same device and inode as in the original, nothing is rehearsed, and the exit code is 2.
 - Two dots are reported after any other reasons for a refusal: once for each such line of the script, counted from 1, and then once for each such argument, in order. Only a line feed ends a line. If the folder or the script can't be read or locked, that comes first, with exit code 2.
 - An absolute path that leads into the folder is refused even in a comment of the script. Quotes and backslashes don't hide it, nor does an option that it touches, as in `-o/srv/books`. If a disk fails while such a path is followed, the exit code is 2.
-- For a path from the home folder, the script's line gives the absolute path, and an argument's line gives the argument as it was typed. Slashes may come first, as in `file://$HOME/books`, but a name may not, as in `logs/~/books`.
+- For a path from the home folder, the script's line gives the absolute path, and an argument's line gives the argument as it was typed. Slashes may come first, as in `file://$HOME/books`, but a name may not, as in `logs/~/books`. A tilde that comes soon after an `s~` may be a delimiter, as in `sed 's~^~/srv/books/~'`, so the path after it also counts by itself.
 - A word that asks for access or change times counts even in a comment, but only as a whole word of ASCII letters, digits, underscores and dashes. The folder isn't read then, so no other reason for the refusal is given. Each word gets one line, in order of first appearance, with the script before the arguments. One that asks for both, such as `-newerac`, gets the line on access times.
 - A run fails if it exits with a code other than 0, is killed, asks at the terminal, or leaves a process running for 2 seconds after it ends. That process is killed. There's no time limit.
 - The folder is locked with flock throughout, and a second run on it stops with exit code 2. A run on a folder above or below it isn't kept out.

@@ -28,8 +28,9 @@ pub fn mentions(text: [u8], path: Str, home: Text?) -> Bool {
 fn has_path(text: [u8], wanted: [u8], home: Text?) -> Bool {
   for at, byte in text {
     if byte != '/' { continue }
-    path = path_at(text, at, home, max_bytes: wanted.size + 1) else continue
-    if path.starts_with(wanted) and not is_in_name(path, wanted.size) { return true }
+    for path in paths_at(text, at, home, max_bytes: wanted.size + 1) {
+      if path.starts_with(wanted) and not is_in_name(path, wanted.size) { return true }
+    }
   }
 
   false
@@ -43,23 +44,30 @@ pub fn leading_into(folder: Snapshot, text: [u8], home: Text?) -> List<Text> {
   for form in [copy text, unquoted(text)] {
     for at, byte in form {
       if byte != '/' or form.get(at - 1) == '/' { continue }
-      path = path_at(form, at, home, max_bytes: max_path_bytes) else continue
-      if way_in(inside, path) is some(spelling) { found.add(spelling) }
+      for path in paths_at(form, at, home, max_bytes: max_path_bytes) {
+        if way_in(inside, path) is some(spelling) { found.add(spelling) }
+      }
     }
   }
 
   found.keys()
 }
 
-// If the slash at `at` is the first of an absolute path, returns that path and what follows it, up
+// Returns the absolute paths whose first slash may be the one at `at`, with what follows them, up
 // to `max_bytes` from the slash. One that begins with the home folder gets `home` in front.
-fn path_at(text: [u8], at: Size, home: Text?, max_bytes: Int) -> List<u8>? {
+fn paths_at(text: [u8], at: Size, home: Text?, max_bytes: Int) -> List<List<u8>> {
   rest = text[at..].first_items(max_bytes)
   if home is some(folder) and follows_home(text, at) {
-    return concat([system.raw_name_bytes(folder), rest])
+    from_home = concat([system.raw_name_bytes(folder), rest])
+    return if follows_delimiter(text, at) { [from_home, copy rest] } else { [from_home] }
   }
 
-  if can_begin_at(text, at) { copy rest } else { none }
+  if can_begin_at(text, at) { [copy rest] } else { [] }
+}
+
+// Whether a tilde before `at` may just divide a substitution, as in sed's s~^~/srv/data/~.
+fn follows_delimiter(text: [u8], at: Size) -> Bool {
+  text.get(at - 1) == '~' and text[..at].last_items(max_path_bytes).contains("s~")
 }
 
 // Whether a path has only a word for the home folder before `at`. Quotes may follow the word, and

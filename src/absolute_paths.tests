@@ -12,6 +12,8 @@ test "a mention of the folder is found wherever it stands" {
     "tar -xC/srv/data",
     `/srv/"data"`,
     `s/x/\/srv\/data/`,
+    "sed 's~^~/srv/data/~'",
+    `sed 's~\(.*\)~/srv/data/\1~'`,
   )
   expect mentions(text, "/srv/data", each(none, some("/home/me")))
 }
@@ -54,6 +56,10 @@ test "another word or another path isn't one from the home folder" {
     `"$HOME"/home/me/data`,
   )
   expect not mentions(text, "/home/me/data", "/home/me")
+}
+
+test "a substitution doesn't hide a path from the home folder" {
+  expect mentions("sed 's~a~b~' ~/data/a", "/home/me/data", "/home/me")
 }
 
 test "a tilde in the folder's own path doesn't hide it" {
