@@ -44,7 +44,11 @@ pub fn Entry.is_edited_in(self, later: Entry) -> Bool {
 }
 
 // Returns the last name in a path.
-pub fn name_of(path: Str) -> Str { path.cut_last('/').1 else path }
+pub fn name_of(path: Str) -> Str {
+  claim not result.has('/') and (path == result or path.ends_with("/{result}"))
+
+  path.cut_last('/').1 else path
+}
 
 pub fn path_of(folder_path: Str, name: Str) -> Text {
   if folder_path.is_empty() { name } else { "{folder_path}/{name}" }

@@ -77,8 +77,9 @@ pub fn run(job: Job) -> Outcome {
       and file_times.asked_for(script.bytes, job.arguments).is_empty()
   }
 
-  claim before launcher.run(_, arguments, _) {
-    last scripts.load returned script and file_times.asked_for(script.bytes, arguments).is_empty()
+  claim before launcher.run(_, _, _) {
+    last scripts.load(job.script) returned script
+      and file_times.asked_for(script.bytes, job.arguments).is_empty()
   }
 
   // No run, rehearsed or real, has two dots in its arguments or in the script as it was last read.
