@@ -3,7 +3,7 @@
 ## Open questions
 Each of these has been tried, and does what it says today.
 
-1. **Should a compiled program be searched for paths from the home folder?** It is, as it's searched for absolute paths. Debian's /bin/sh has `$HOME/.profile` in it, so `rehearse ~ /bin/sh …` is refused whatever its arguments, as it would be for any folder that holds that file. A `#!/bin/sh` script isn't, and nor is a folder below the home, such as ~/books.
+1. **May an undo replace a folder, to take an extended attribute off it?** It doesn't. Stet has no call that removes an attribute, other than an access list, and replacing the folder would move all that's in it, which rule 16 forbids. So if a run added one to a folder that was already there, the undo puts back the rest, names that folder and the attribute, and exits with 3. After `setfattr -x`, a second undo says OK. Files aren't affected.
 
 ## Rules that must always hold
 1. The real run never starts if the rehearsal failed.
@@ -15,10 +15,13 @@ Each of these has been tried, and does what it says today.
 7. Rehearsing a script that uses relative paths leaves the original folder as it was, apart from access times.
 8. A script or an argument with two dots that count, as README.md defines them, never gets a run, rehearsed or real.
 9. Both runs are of the same script, under the name that the user gave and with the same arguments, the rehearsal in a copy and the real run in the folder.
-10. Exit code 1 or 2 means that the real run wasn't started.
+10. Exit code 1 or 2 means that the real run wasn't started, or with `--undo`, that nothing was changed.
 11. If a rehearsal changes the original, the user is told, however the run ends, unless the program is killed outright.
 12. A script that's found to name the folder through the user's home, or to go by change times, never gets a run, rehearsed or real.
 13. A scope pattern that ends in a slash never allows a change to a file or link that isn't below a folder that it matches.
+14. With `--backup`, the real run never starts without a whole, checked backup of its starting state.
+15. After an undo that says OK, every path that the real run changed is as it was before that run.
+16. An undo never changes any other path, inside the folder or outside it, and never loses what was written after the real run.
 
 ## Other rules
 - An edit is a new kind, contents, link target, mode, owner, access list or extended attribute, or a new modification time for anything but a folder. SELinux labels are ignored.
@@ -38,6 +41,7 @@ Each of these has been tried, and does what it says today.
 - A script in the folder that's saved while the folder is being read isn't rehearsed. It's refused for its two dots if it now has any, and otherwise as changed.
 - If a path in the copy has the same device and inode as in the original, nothing is rehearsed, and the exit code is 2.
 - Two dots are reported after any other reasons for a refusal: once for each such line of the script, counted from 1, and then once for each such argument, in order. Only a line feed ends a line. If the folder or the script can't be read or locked, that comes first, with exit code 2.
+- A compiled program is searched for absolute paths and paths from the home folder, as a script is. Debian's /bin/sh has `$HOME/.profile` in it, so `rehearse ~ /bin/sh …` is always refused.
 - An absolute path that leads into the folder is refused even in a comment of the script. Quotes and backslashes don't hide it, nor does an option that it touches, as in `-o/srv/books`. If a disk fails while such a path is followed, the exit code is 2.
 - For a path from the home folder, the script's line gives the absolute path, and an argument's line gives the argument as it was typed. Slashes may come first, as in `file://$HOME/books`, but a name may not, as in `logs/~/books`. A tilde that comes soon after an `s~` may be a delimiter, as in `sed 's~^~/srv/books/~'`, so the path after it also counts by itself.
 - A word that asks for access or change times counts even in a comment, but only as a whole word of ASCII letters, digits, underscores and dashes. The folder isn't read then, so no other reason for the refusal is given. Each word gets one line, in order of first appearance, with the script before the arguments. One that asks for both, such as `-newerac`, gets the line on access times.
@@ -48,3 +52,14 @@ Each of these has been tried, and does what it says today.
 - If a failure or a signal ends the job during or after the rehearsal, the paths that have changed in the original are listed on standard error, before the reason.
 - The report and the script's own output share standard output. If the rehearsal's report can't be written, the real run isn't started.
 - A path in the report is quoted if it has a space, a quote or a backslash, and what can't be printed is shown as `\xhh`.
+- A link at the backup's DIR counts as being there, even if it dangles. DIR is checked with `--rehearse-only` too, and before any reason for a refusal is looked for.
+- The backup is made after the rehearsal has passed, and before the last look. If it fails and the original has changed, that's a refusal, with exit code 1.
+- If the real run's changes can't be written to the backup, it keeps everything and can't be undone. That, or a failure to trim it, is told on standard error, and the exit code is still the run's.
+- A backup is damaged if its record is, or if a path that the run edited, renamed or deleted is missing from DIR/before, or is a file or link that has been edited there. That holds even if the path is already back. Anything else in DIR is ignored.
+- For an undo, a path is as it was, or as the run left it, if the difference wouldn't be an edit. So a file that was only touched since the run is in the way.
+- An undo lists every later path below a folder that would have to go, and every missing folder above a path that isn't back, not just the top one.
+- A folder that an undo makes again gets its old modification time. One that stayed doesn't.
+- An undo makes each file, link or folder under a name that begins with `.rehearse-`, beside its place, and then renames it. If it's killed, the next undo of that backup removes those.
+- An undo looks at each path again just before it replaces or removes it. If it has changed meanwhile, it's left, and isn't back.
+- An undo goes on past a path that it can't put back, and gives the reasons on standard error. It also exits with 3 if all is back but couldn't be synced. A signal stops it between two paths, and it reports before it ends by that signal.
+- If its owner may not write to a folder, an undo allows that for one step at a time, and puts the mode back.
