@@ -2,7 +2,13 @@
 import file_details
 import io
 import system
-import ./snapshots { Entry, FileId, Snapshot, path_of }
+import ./scan
+import ./snapshots { Attribute, Entry, FileId, Snapshot, path_of }
+
+const access_lists: List<Text> = ["system.posix_acl_access", "system.posix_acl_default"]
+
+// Only a version number. Linux removes an access list that's set to this.
+const empty_access_list: [u8; 4] = [2, 0, 0, 0]
 
 // Only root may give a file to another user, or to a group that it isn't in.
 pub data OwnerNotKept { path: Text }
@@ -73,6 +79,17 @@ fn finish(opened: any file_details.Opened, handle: system.OpenFile, path: Str, e
   }
 
   file_details.set_metadata(opened, mode: entry.state.mode, modified: entry.modified)
+}
+
+// Removes the access lists that aren't in `keep`, such as those inherited from the folder above.
+pub fn drop_access_lists(handle: system.OpenFile, path: Str, keep: [Attribute]) {
+  for attribute in scan.attributes_of(handle, path) {
+    name = attribute.name
+    if not access_lists.has(name) or keep.any(kept => kept.name == name) { continue }
+    if FileControl.set_attribute(handle, name, empty_access_list) is :failed(reason) {
+      fail io.Error { path: "{path} (removing its attribute {name})", reason }
+    }
+  }
 }
 
 fn set_owner(opened: any file_details.Opened, name: Str, path: Str, entry: Entry) {

@@ -4,6 +4,7 @@ import io
 import sockets
 import system
 import tasks
+import ./backups { NoBackup }
 import ./copying { OwnerNotKept }
 import ./launcher { Launcher, Processes }
 import ./limits { Limit, Limits }
@@ -17,8 +18,15 @@ import ./workflow { CopyDiffers, CopyIsOriginal, CopyUnreadable, FolderInUse, Jo
 claim never uses Launcher except [workflow.run]
 claim never uses programs except [Launcher]
 
-// Apart from the script's runs, the lock and the stage, files are only read.
-claim never uses files except [files.read, Launcher, workflow.lock, stages.with_stage]
+// Apart from the script's runs, the lock, the stage and the backup, files are only read.
+claim never uses files except [
+  files.read,
+  Launcher,
+  workflow.lock,
+  stages.with_stage,
+  backups.make,
+  backups.Backup.discard,
+]
 
 // Tries SCRIPT on a private copy of FOLDER. If its changes fit the scope and limits, runs it on
 // FOLDER and checks that it does the same. Put -- before any ARGUMENT that begins with a dash.
@@ -32,6 +40,7 @@ data Options {
   max_renames: Limit = 0,    // how many paths may be renamed
   max_deletions: Limit = 0,  // how many paths may be deleted
   rehearse_only: Bool,       // judge the rehearsal, and never start the real run
+  backup: cli.File?,         // save the starting state in the new folder DIR before the real run
 }
 
 Options is cli.Cli {
@@ -39,6 +48,7 @@ Options is cli.Cli {
   script as "SCRIPT"
   arguments as "ARGUMENT"
   scope as "--scope PATTERN"
+  backup as "--backup DIR"
 }
 
 // After 1 or 2, the real run wasn't started.
@@ -59,7 +69,7 @@ fn report_trouble(message: Str) -> u8 {
   )
 }
 
-fn run(job: Job) -> u8 {
+fn run(job: Job, backup_name: Text?) -> u8 {
   // The exit codes mean what README.md says. They're spelled out so that a constant can't drift.
   claim (result == 0) == (workflow.run returned :matched or workflow.run returned :only_rehearsed)
   claim (result == 1) == any workflow.run returned outcome { outcome is :refused(_) }
@@ -70,6 +80,7 @@ fn run(job: Job) -> u8 {
     return report_trouble(match e {
       io.Error(cause) => "{cause}"
       CopyUnreadable(left) => "the rehearsal {wording.of_ending(left.ending)}, and its copy couldn't be read afterward: {left.cause}"
+      NoBackup(reason) => wording.of_no_backup(reason)
       FolderInUse(_) => "another run has locked the folder"
       TempFolderInside(_) => "the temporary folder is inside the folder, so set TMPDIR to another"
       OwnerNotKept(lost) => "a copy of {wording.of_path(lost.path)} can't have its owner and group, so run this as its owner or as root"
@@ -79,7 +90,7 @@ fn run(job: Job) -> u8 {
   }
 
   // The exit code says what became of the folder, even if the report has to go elsewhere.
-  text = report.of_outcome(outcome)
+  text = report.of_outcome(outcome) + report.of_backup(outcome, backup_name)
   tasks.uncanceled(forever, () => io.write_stdout(text)) catch e {
     io.print_error("rehearse: {e}, so the rest of the report is here:\n{text.trim_end()}")
   }
@@ -101,6 +112,7 @@ fn main() -> u8 {
       and job.limits.renames == options.max_renames
       and job.limits.deletions == options.max_deletions
       and job.rehearse_only == options.rehearse_only
+      and job.backup == options.backup?.path()
   }
 
   claim workflow.run.calls.size <= 1
@@ -129,11 +141,12 @@ fn main() -> u8 {
       deletions: options.max_deletions,
     },
     rehearse_only: options.rehearse_only,
+    backup: options.backup?.path(),
   }
 
   // Reporting on a real run that was cut short takes as long as reading the folder does.
   (exit_code, received) = sockets.until_signal([:int, :term, :hup], forever, () => {
-    with Launcher = Processes {} { run(job) }
+    with Launcher = Processes {} { run(job, options.backup?.text()) }
   })
 
   if received is some(signal) { Signals.exit_with_signal(signal) }

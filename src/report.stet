@@ -41,6 +41,13 @@ pub fn of_outcome(outcome: Outcome) -> Text {
   }
 }
 
+// `backup` is its name as it was typed.
+pub fn of_backup(outcome: Outcome, backup: Text?) -> Text {
+  name = backup else return ""
+  if outcome is :refused(_) | :only_rehearsed { return "" }
+  "The backup is in {wording.of_path(name)}.\n"
+}
+
 pub fn of_changed_original(path: Text) -> Text { "! {wording.of_objection(:folder_changed(path))}" }
 
 pub fn of_unchecked_original(cause: io.Error) -> Text {

@@ -93,7 +93,7 @@ fn digest_of(file: io.File) -> Digest {
   hash.digest()
 }
 
-fn attributes_of(handle: system.OpenFile, path: Str) -> List<Attribute> {
+pub fn attributes_of(handle: system.OpenFile, path: Str) -> List<Attribute> {
   names = match FileInfo.read_attributes(handle) {
     :ok(listed) => listed
     :failed(:unsupported) => return []

@@ -3,13 +3,13 @@
 // The copies of the folder and the script have their full paths below a temporary folder. So a
 // script that finds its way by `..` or by its own location reaches the copy, and not the original.
 import file_details
-import file_trees
 import io
 import system { FileTime }
 import tasks
 import uuid
 import ./copying
 import ./differences
+import ./removing
 import ./scan
 import ./scripts { Script }
 import ./snapshots { Snapshot, Stamp, name_of }
@@ -135,19 +135,7 @@ pub fn Stage.stray_changes(self) -> List<Text> {
 }
 
 fn remove(root: Path) {
-  tasks.uncanceled(forever, () => {
-    allow_removal(root)
-    io.remove_tree(root, durable: false)
-  }) catch e {
+  tasks.uncanceled(forever, () => removing.remove_tree(root)) catch e {
     Log.line("rehearse: the copy couldn't be removed: {e}")
   }
-}
-
-// A read-only folder can't be emptied, and the copy mustn't be left behind.
-fn allow_removal(root: Path) {
-  file_trees.walk_to_edit(root, entry => {
-    if entry.event is :found(:folder) { _ = FileControl.chmod_in(entry.folder, entry.name, 0o700) }
-
-    :enter
-  }) catch _ {}  // The removal reports whatever it has to leave.
 }

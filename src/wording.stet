@@ -1,5 +1,6 @@
 // Puts each finding into one line of words.
 import system
+import ./backups { NoBackup }
 import ./changes { Change }
 import ./file_times
 import ./gate { Objection }
@@ -133,6 +134,18 @@ pub fn of_objection(objection: Objection) -> Text {
     :stray(path) => "the script would change {of_path(path)}, which is outside the folder"
     :folder_changed(path) => "{of_path(path)} has changed in the original since the rehearsal began"
     :script_changed => "the script has changed since the rehearsal began"
+  }
+}
+
+pub fn of_no_backup(reason: NoBackup) -> Text {
+  match reason {
+    :exists => "the backup has to be a new folder, but that name is taken"
+    :no_parent => "the backup has to be in a folder that exists"
+    :inside_folder => "the backup has to be outside the folder"
+    :differs(path) =>
+      "the backup of {of_path(path)} isn't like the original, so put it on the same kind of disk"
+    :owner_not_kept(path) => "the backup of {of_path(path)} can't have its owner and group"
+    :disk(cause) => "the backup couldn't be made: {cause}"
   }
 }
 

@@ -3,6 +3,7 @@ import io
 import system
 import tasks
 import ./absolute_paths
+import ./backups { Backup, NoBackup }
 import ./changes { Changes, classify, describes }
 import ./differences
 import ./dots
@@ -24,6 +25,7 @@ pub data Job {
   arguments: List<Text> = [],
   limits: Limits,
   rehearse_only: Bool = false,
+  backup: Path? = none,
 }
 
 pub type Outcome =
@@ -167,6 +169,7 @@ pub fn run(job: Job) -> Outcome {
     last rehearse(_, start) returned _ and has_kept_to_limits(job, start)
   }
 
+  if job.backup is some(place) { _ = backups.check_place(place, job.folder) }
   stages.check_apart_from(job.folder)
   _lock = lock(job.folder)
   program = scripts.load(job.script)
@@ -182,26 +185,46 @@ pub fn run(job: Job) -> Outcome {
   if not objections.is_empty() { return :refused(objections) }
 
   io.write_stdout(report.rehearsal_heading)
+  var backup: Backup? = none
   rehearsed = {
     rehearsal = rehearse(job, start) catch CopyRefused(found) { return :refused(found.objections) }
 
     io.write_stdout(report.of_changes("rehearsal", rehearsal.run.changes))
     objections = gate.objections_to_rehearsal(rehearsal, job.limits)
-    if objections.is_empty() and not job.rehearse_only { io.write_stdout(report.real_run_heading) }
+    var backup_failure: NoBackup? = none
+    if objections.is_empty() and not job.rehearse_only {
+      io.write_stdout(report.real_run_heading)
+      backup = back_up(job, start) catch e {
+        backup_failure = e
+        none
+      }
+    }
 
     // Even a rehearsal that's refused may have reached the original, so it gets this look too.
     // Nothing may be printed between it and the real run, since a print can wait for any time.
     objections.append(gate.objections_to_present(start, look_again(job)))
+
+    // A folder that has changed spoils its backup too, but is refused as it would be without one.
+    if objections.is_empty() and backup_failure is some(failure) { fail failure }
     rehearsal.run.changes
   } catch e {
+    if backup is some(unused) { unused.discard() }
     warn_of_changes(job.folder, start)
     fail e
   }
 
-  if not objections.is_empty() { return :refused(objections) }
+  if not objections.is_empty() {
+    if backup is some(unused) { unused.discard() }
+    return :refused(objections)
+  }
+
   if job.rehearse_only { return :only_rehearsed }
 
   run_for_real(job, start, rehearsed)
+}
+
+fn back_up(job: Job, start: Start) -> Backup? {
+  backups.make(try job.backup, job.folder, start.folder)
 }
 
 fn lock(folder: Path) -> io.Lock {

@@ -430,3 +430,74 @@ test "nothing is rehearsed in a copy that has lost something without a word" {
   expect run_script(job, [], []) fails CopyDiffers { path: "b" }
   expect real_runs() == 0 and io.list_names("/tmp") == []
 }
+
+fn job_with_backup() -> Job { Job { ..sample_job(), backup: "saved" } }
+
+test "a backup has the starting state, and only its owner may enter it" {
+  before = scan.snapshot("data").entries
+  expect run_script(job_with_backup(), [], [:remove("a"), :lock_out("b")]) is :unchecked(_, _)
+  expect scan.snapshot("saved/before").entries == before
+  expect file_details.metadata("saved", follow: false)?.mode == 0o700
+}
+
+test "nothing is rehearsed unless the backup's place is new, and outside the folder" {
+  file_details.make_symlink("data/logs", "shortcut")
+  file_details.make_symlink("nowhere", "dangling")
+  for (place, reason) in [
+    ("tidy.sh", NoBackup.exists),
+    ("/", :exists),
+    ("dangling", :exists),
+    ("dangling/", :exists),
+    ("nowhere/saved", :no_parent),
+    ("tidy.sh/saved", :no_parent),
+    ("data/saved", :inside_folder),
+    ("shortcut/saved", :inside_folder),
+    ("shortcut/../saved", :inside_folder),
+  ] {
+    job = Job { ..sample_job(), backup: system.any_path(place), rehearse_only: each(false, true) }
+    told = verdict(job, []) catch NoBackup(found) { wording.of_no_backup(found) }
+    expect told == wording.of_no_backup(reason) and Stdout.out.is_empty()
+  }
+}
+
+test "no backup is left where no real run starts" {
+  job = job_with_backup()
+  expect run_script(Job { ..job, rehearse_only: true }, [], []) is :only_rehearsed
+  for move in [Move.end(:exited(1)), :write_elsewhere("data/a"), :write_elsewhere("tidy.sh")] {
+    expect run_script(job, [move], []) is :refused(_)
+    expect not io.exists("saved")
+  }
+
+  expect run_script(job, [:remove_elsewhere("tidy.sh")], []) fails io.Error { .. }
+  expect not io.exists("saved") and real_runs() == 0
+}
+
+test "a file that has taken the backup's place during the rehearsal is left alone" {
+  expect run_script(job_with_backup(), [:write_elsewhere("saved")], []) fails NoBackup.exists
+  expect io.read_text("saved") == "changed" and real_runs() == 0
+}
+
+test "the real run doesn't start on a backup that has lost something without a word" {
+  job = job_with_backup()
+  start = Start { script: scripts.load(job.script), folder: scan.snapshot(job.folder) }
+  Fs.files["data/b"] = "not what was rehearsed".bytes
+  expect back_up(job, start) fails NoBackup.differs("b")
+  expect not io.exists("saved")
+}
+
+const most_calls_with_backup = 700
+
+test "whichever disk call fails, a real run has a backup that outlasts a power cut" {
+  set_time_limit(120s)
+  (job, before) = (job_with_backup(), scan.snapshot("data").entries)
+  io.sync_tree(".")
+  failing_call = each(0..=most_calls_with_backup)
+  Fs.failing_calls = [failing_call]
+  _ = run_script(job, [], [:lock_out("a")]) catch _ { :only_rehearsed }
+  if failing_call == most_calls_with_backup { expect not Fs.failing_calls.is_empty() }
+
+  Fs.failing_calls = []
+  expect io.exists("saved") == (real_runs() == 1)
+  Disk.restart(failing_call)
+  if real_runs() == 1 { expect scan.snapshot("saved/before").entries == before }
+}

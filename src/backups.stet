@@ -1,0 +1,85 @@
+// The backup of a real run's starting state. DIR/before has the old files, at their own paths.
+import file_details
+import io
+import system
+import tasks
+import ./copying { OwnerNotKept }
+import ./differences
+import ./removing
+import ./scan
+import ./snapshots { Snapshot, name_of }
+
+const old_files = "before"
+
+// Why there's no backup.
+pub type NoBackup =
+  | exists
+  | no_parent
+  | inside_folder
+  | differs(path: Text)
+  | owner_not_kept(path: Text)
+  | disk(io.Error)
+
+pub type Backup { place: Path }
+
+// Returns where `given` leads, with no link on the way. Fails unless that's new, is in a folder
+// that exists, and is outside `folder`.
+pub fn check_place(given: Path, folder: Path) -> Path {
+  claim if succeeds { io.is_within(result, folder) returned false }
+
+  // With a last slash, a link that dangles would be followed, and seem not to be there.
+  path = copy given.display().trim_end_chars("/")
+  if path.is_empty() { fail NoBackup.exists }
+
+  name = name_of(path)
+  {
+    parent = io.real_path(system.any_path("{path.trim_suffix(name)}."))
+    place = system.any_path("{parent.trim_suffix("/")}/{name}")
+    if file_details.metadata(place, follow: false) is not none { fail NoBackup.exists }
+    if io.is_within(place, folder) { fail NoBackup.inside_folder }
+    place
+  } catch io.Error(cause) {
+    fail if cause.reason is :missing | :not_folder { NoBackup.no_parent } else { :disk(cause) }
+  }
+}
+
+// Copies `folder` to the new folder `given`. If that fails, nothing is left there.
+pub fn make(given: Path, folder: Path, start: Snapshot) -> Backup {
+  place = check_place(given, folder)  // A link on the way may have changed during the rehearsal.
+  file_details.make_folder(place, 0o700, durable: false) catch cause { fail NoBackup.disk(cause) }
+
+  fill(place, folder, start) catch e {
+    remove(place)
+    fail match e {
+      NoBackup(reason) => reason
+      OwnerNotKept(lost) => NoBackup.owner_not_kept(lost.path)
+      io.Error(cause) => NoBackup.disk(cause)
+    }
+  }
+}
+
+fn fill(place: Path, folder: Path, start: Snapshot) -> Backup {
+  top = io.Folder.open_to_edit(place)
+  copying.drop_access_lists(top.handle, place.display(), keep: [])
+  file_details.set_metadata(top, mode: 0o700)
+  top.make_folders(old_files, mode: 0o700, durable: false)
+  copying.copy_folder(io.Folder.open_to_read(folder), top.subfolder(old_files), start)
+  top.sync_tree()
+  io.sync_parent(place)
+
+  copied = scan.snapshot("{place}/before")
+  if differences.between(start.entries, copied.entries).first() is some(path) {
+    fail NoBackup.differs(path)
+  }
+
+  Backup { place }
+}
+
+// Removes a backup that no real run followed.
+pub fn Backup.discard(self) { remove(@place) }
+
+fn remove(place: Path) {
+  tasks.uncanceled(forever, () => removing.remove_tree(place)) catch e {
+    Log.line("rehearse: the unused backup couldn't be removed: {e}")
+  }
+}
