@@ -5,11 +5,14 @@ import system
 import tasks
 import ./copying { OwnerNotKept }
 import ./differences
+import ./records { Record }
 import ./removing
+import ./reversals { Reversal }
 import ./scan
-import ./snapshots { Snapshot, name_of }
+import ./snapshots { Entries, Snapshot, name_of }
 
 const old_files = "before"
+const record_name = "record"
 
 // Why there's no backup.
 pub type NoBackup =
@@ -20,7 +23,8 @@ pub type NoBackup =
   | owner_not_kept(path: Text)
   | disk(io.Error)
 
-pub type Backup { place: Path }
+// `top` stays open, so that nothing the script does can point its trimming at another folder.
+pub type Backup { place: Path, top: io.Folder, real_folder: Text }
 
 // Returns where `given` leads, with no link on the way. Fails unless that's new, is in a folder
 // that exists, and is outside `folder`.
@@ -72,7 +76,41 @@ fn fill(place: Path, folder: Path, start: Snapshot) -> Backup {
     fail NoBackup.differs(path)
   }
 
-  Backup { place }
+  backup = Backup { place, top, real_folder: io.real_path(folder) }
+  backup.save_record(none)
+  backup
+}
+
+fn Backup.save_record(self, reversal: Reversal?) {
+  @top.save(record_name, Record { folder: @real_folder, reversal }.encode(), mode: 0o600)
+}
+
+// Records what the real run changed, and then keeps only what an undo needs. The run has happened,
+// so a failure here doesn't change its verdict.
+pub fn Backup.settle(self, reversal: Reversal, start: Entries) {
+  claim before Backup.trim(_, _, _) { Backup.save_record returned _ }
+
+  @save_record(reversal) catch e {
+    Log.line("rehearse: the backup keeps everything, and --undo may not be able to use it: {e}")
+    return
+  }
+
+  @trim(reversals.paths_to_keep(reversal), start) catch e {
+    Log.line("rehearse: the backup keeps more than it needs: {e}")
+  }
+}
+
+fn Backup.trim(self, kept: Set<Text>, start: Entries) {
+  claim before removing.remove(_, path) { not kept.has(path) }
+
+  files = @top.subfolder(old_files)
+  for path in reverse start.keys() {
+    if not kept.has(path) {
+      removing.remove(files, path)
+    } else if start[path].state.contents is :folder {
+      file_details.set_metadata(files, path, modified: start[path].modified)
+    }
+  }
 }
 
 // Removes a backup that no real run followed.

@@ -25,6 +25,7 @@ claim never uses files except [
   workflow.lock,
   stages.with_stage,
   backups.make,
+  backups.Backup.settle,
   backups.Backup.discard,
 ]
 

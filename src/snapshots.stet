@@ -53,3 +53,13 @@ pub fn name_of(path: Str) -> Str {
 pub fn path_of(folder_path: Str, name: Str) -> Text {
   if folder_path.is_empty() { name } else { "{folder_path}/{name}" }
 }
+
+// Returns a and a/b for a/b/c. The top folder isn't listed.
+pub fn folders_above(path: Str) -> List<Text> {
+  var folders = List<Text>()
+  for at, byte in path.bytes {
+    if byte == '/' { folders.push(path[..at]) }
+  }
+
+  folders
+}

@@ -13,9 +13,10 @@ import ./hazards
 import ./launcher { Ending, Launcher }
 import ./limits { Limits }
 import ./report
+import ./reversals
 import ./scan
 import ./scripts
-import ./snapshots { Stamp }
+import ./snapshots { Snapshot, Stamp }
 import ./stages { Stage }
 import ./surprises { Surprise }
 
@@ -90,7 +91,7 @@ pub fn run(job: Job) -> Outcome {
   }
 
   // The rehearsal passed, and a look that was taken after it found its starting state unchanged.
-  claim before run_for_real(given, start, rehearsed) {
+  claim before run_for_real(given, start, rehearsed, _) {
     not job.rehearse_only
       and identical(given, job)
       and last rehearse(_, start) returned rehearsal
@@ -104,7 +105,7 @@ pub fn run(job: Job) -> Outcome {
   // That look is at this job, and no print comes between it and the real run.
   claim before look_again(given) { identical(given, job) }
   claim before io.write_stdout(_) { look_again never called }
-  claim before run_for_real(_, _, _) { io.print_error never called }
+  claim before run_for_real(_, _, _, _) { io.print_error never called }
   claim never uses Stdout except [io.write_stdout, Launcher]
 
   // Both runs get the job's arguments.
@@ -220,7 +221,7 @@ pub fn run(job: Job) -> Outcome {
 
   if job.rehearse_only { return :only_rehearsed }
 
-  run_for_real(job, start, rehearsed)
+  run_for_real(job, start, rehearsed, backup)
 }
 
 fn back_up(job: Job, start: Start) -> Backup? {
@@ -323,9 +324,9 @@ fn rehearse_on(stage: Stage, job: Job, start: Start) -> Rehearsal {
   // The original is locked during the real run, so a script that minds that has to mind it now.
   _lock = lock(stage.folder)
   ending = launcher.run(stage.program, job.arguments, stage.folder)
-  trial = examine(stage.folder, start, ending) catch cause { fail CopyUnreadable { ending, cause } }
+  left = scan.snapshot(stage.folder) catch cause { fail CopyUnreadable { ending, cause } }
 
-  Rehearsal { run: trial, strays: stage.stray_changes() }
+  Rehearsal { run: examine(start, ending, left), strays: stage.stray_changes() }
 }
 
 // Reading the contents can take minutes, so the stamps follow, to catch what changed meanwhile.
@@ -365,7 +366,7 @@ fn stamps_if_any(folder: Path) -> Map<Text, Stamp> {
   if io.exists(folder) { scan.stamps(folder) } else { Map() }
 }
 
-fn run_for_real(job: Job, start: Start, rehearsed: Changes) -> Outcome {
+fn run_for_real(job: Job, start: Start, rehearsed: Changes, backup: Backup?) -> Outcome {
   claim launcher.run.calls.size == 1
   claim result is :matched | :surprised(_, _) | :unchecked(_, _)
 
@@ -388,23 +389,25 @@ fn run_for_real(job: Job, start: Start, rehearsed: Changes) -> Outcome {
   ending = launcher.run(start.script.location, job.arguments, job.folder)
 
   // After Ctrl-C, it matters most to know how far the script got.
-  real = tasks.uncanceled(forever, () => examine(job.folder, start, ending)) catch e {
+  left = tasks.uncanceled(forever, () => scan.snapshot(job.folder)) catch e {
     return :unchecked(ending, e)
+  }
+
+  real = examine(start, ending, left)
+  if backup is some(made) {
+    reversal = reversals.of(real.changes, start.folder.entries, left.entries)
+    tasks.uncanceled(forever, () => made.settle(reversal, start.folder.entries))
   }
 
   proof limits.same_changes_fit_alike(job.limits, rehearsed, real.changes)
   conclude(rehearsed, real)
 }
 
-fn examine(folder: Path, start: Start, ending: Ending) -> Run {
-  claim if succeeds {
-    result.ending == ending
-      and last scan.snapshot(folder) returned left
-      and describes(result.changes, start.folder.entries, left.entries)
-      and result.hazards.is_empty() == hazards.is_enclosed(left)
-  }
+fn examine(start: Start, ending: Ending, left: Snapshot) -> Run {
+  claim result.ending == ending
+    and describes(result.changes, start.folder.entries, left.entries)
+    and result.hazards.is_empty() == hazards.is_enclosed(left)
 
-  left = scan.snapshot(folder)
   Run { ending, changes: classify(start.folder.entries, left.entries), hazards: hazards.find(left) }
 }
 

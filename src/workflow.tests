@@ -3,6 +3,7 @@ import clock { FakeRandom }
 import file_details
 import system { FakeDisk, FakeEnv, FakeLog, FakeStdout }
 import unix { FakeProcess, FakeStderr }
+import ./records
 import ./scopes { Scope }
 import ./wording
 
@@ -499,5 +500,45 @@ test "whichever disk call fails, a real run has a backup that outlasts a power c
   Fs.failing_calls = []
   expect io.exists("saved") == (real_runs() == 1)
   Disk.restart(failing_call)
-  if real_runs() == 1 { expect scan.snapshot("saved/before").entries == before }
+  if real_runs() == 0 { return }
+
+  // If it was the script's own call that failed, it's known to have changed nothing.
+  record = records.decode(io.read("saved/record")) else panic("it has a record")
+  if record.reversal is some(reversal) {
+    expect reversal.is_empty()
+  } else {
+    expect scan.snapshot("saved/before").entries == before
+  }
+}
+
+test "once the real run's changes are known, its backup keeps only what it needs" {
+  for path in ["data/logs/d", "data/old/e", "data/old/deep/f"] { Fs.files[path] = path.bytes }
+  for path in ["data/old/deep", "data/old"] { file_details.chmod(system.any_path(path), 0o555) }
+  (job, before) = (job_with_backup(), scan.snapshot("data").entries)
+  ending: Ending = each(:succeeded, :exited(4), :interrupted)
+  moves: List<Move> = [:write("a", "2"), :rename("logs/c", "c"), :write("new", ""), :end(ending)]
+  expect run_script(job, [], moves) is :surprised(_, _)
+
+  kept = scan.snapshot("saved/before").entries
+  expect kept.keys() == ["", "a", "logs", "logs/c"]
+  expect kept.all((path, entry) => entry == before[path])
+  expect Log.lines == ["real run"]
+}
+
+test "whichever disk call fails, a backup keeps everything until it knows the changes" {
+  set_time_limit(120s)
+  (job, before) = (job_with_backup(), scan.snapshot("data").entries)
+  Fs.failing_calls = [each(0..most_calls_with_backup)]
+  outcome = run_script(job, [], [:remove("a")]) catch _ { return }
+  Fs.failing_calls = []
+  if outcome is :refused(_) { return }
+
+  record = records.decode(io.read("saved/record")) else panic("it has a record")
+  kept = scan.snapshot("saved/before").entries
+  if not Fs.files.has("data/a") { expect kept["a"] == before["a"] }
+  if record.reversal is none { expect kept == before }
+  if outcome is :surprised(_, _) and not Log.lines.any(line => line.contains("backup")) {
+    expect record.reversal is not none
+    expect kept.keys() == if Fs.files.has("data/a") { [""] } else { ["", "a"] }
+  }
 }

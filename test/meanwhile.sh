@@ -11,7 +11,7 @@ pause='touch "$SIGNS/paused"; for _ in $(seq 600); do [ -e "$SIGNS/go" ] && brea
 start_and_wait_for_pause() {
   rm -rf signs
   mkdir signs
-  "$PROGRAM" data bin/job $anything > first 2>&1 &
+  "$PROGRAM" data bin/job $anything "$@" > first 2>&1 &
   running=$!
   for _ in $(seq 600); do [ -e signs/paused ] && return; sleep 0.05; done
   fail "it never paused"
@@ -88,6 +88,14 @@ kill -TERM "$running"
 expect_end 143
 expect_text "! the real run was interrupted"
 expect_text "! b: deleted file in the rehearsal, but untouched in the real run"
+
+begin "a signal during a real run that has a backup" "rm a; case \$PWD in \"\$TMPDIR\"/*) ;; *) $pause ;; esac; rm b"
+start_and_wait_for_pause --backup bin/saved
+diff -r bin/saved/before/logs data/logs || fail "it doesn't have everything during the run"
+kill -TERM "$running"
+expect_end 143
+expect_text "The backup is in bin/saved."
+[ "$(ls bin/saved/before)" = a ] || fail "it wasn't trimmed to what was deleted"
 
 begin "a report that can't be written" 'rm a'
 code=0
