@@ -33,3 +33,52 @@ pub fn paths_to_keep(reversal: Reversal) -> Set<Text> {
 
   kept
 }
+
+// Whether going from one to the other would be no change.
+pub spec fn are_alike(first: Entry?, second: Entry?) -> Bool {
+  first?.state == second?.state
+    and (first?.state.contents is some(:folder) or first?.modified == second?.modified)
+}
+
+pub fn is_unchanged(was: Entry?, now: Entry?) -> Bool {
+  claim result == are_alike(was, now)
+
+  entry = was else return now is none
+  now is some(later) and not entry.is_edited_in(later)
+}
+
+// Returns the run's paths that aren't as they were before it, with each folder before what's in it.
+pub fn not_back(reversal: Reversal, now: Entries) -> List<Text> {
+  claim every path: Text {
+    result.has(path)
+      == (reversal.get(path) is some(sides) and not are_alike(sides.before, now.get(path)))
+  }
+
+  reversal.keys().filter(path => not is_unchanged(reversal[path].before, now.get(path))).sorted()
+}
+
+// Returns the paths that stop an undo, in order.
+pub fn obstacles(reversal: Reversal, now: Entries) -> List<Text> {
+  pending = not_back(reversal, now)
+  edited = pending.filter(path => not is_unchanged(reversal[path].left, now.get(path)))
+  later = now.keys().filter(path => {
+    not reversal.has(path) and folders_above(path).any(above => has_to_go(above, reversal))
+  })
+
+  missing = pending
+    .filter(path => reversal[path].before is not none)
+    .flat_map(path => folders_above(path))
+    .filter(above => not reversal.has(above) and not is_folder(now.get(above)))
+
+  var paths = edited + later + missing
+  paths.sort()
+  paths.dedup()
+  paths
+}
+
+// Whether an undo would have to remove a folder that's at this path.
+fn has_to_go(path: Str, reversal: Reversal) -> Bool {
+  reversal.get(path) is some(sides) and not is_folder(sides.before)
+}
+
+pub fn is_folder(entry: Entry?) -> Bool { entry?.state.contents is some(:folder) }
