@@ -1,6 +1,7 @@
 // The backup of a real run's starting state. DIR/before has the old files, at their own paths.
 import file_details
 import io
+import sha256
 import system
 import tasks
 import ./copying { OwnerNotKept }
@@ -9,7 +10,7 @@ import ./records { Record }
 import ./removing
 import ./reversals { Reversal }
 import ./scan
-import ./snapshots { Entries, Snapshot, name_of }
+import ./snapshots { Digest, Entries, Entry, Snapshot, Stamp, name_of }
 
 const old_files = "before"
 const record_name = "record"
@@ -22,6 +23,23 @@ pub type NoBackup =
   | differs(path: Text)
   | owner_not_kept(path: Text)
   | disk(io.Error)
+
+// Why a backup can't be undone.
+pub type Unusable =
+  | not_a_backup
+  | bad_record
+  | damaged(path: Text)
+  | other_folder(real_path: Text)
+  | unsettled
+  | disk(io.Error)
+
+// A backup that has been opened to read, and checked. `seal` is its record's digest.
+pub type Saved {
+  pub readonly reversal: Reversal,
+  pub readonly files: io.Folder,
+  pub readonly stamps: Map<Text, Stamp>,
+  pub readonly seal: Digest,
+}
 
 // `top` stays open, so that nothing the script does can point its trimming at another folder.
 pub type Backup { place: Path, top: io.Folder, real_folder: Text }
@@ -120,4 +138,33 @@ fn remove(place: Path) {
   tasks.uncanceled(forever, () => removing.remove_tree(place)) catch e {
     Log.line("rehearse: the unused backup couldn't be removed: {e}")
   }
+}
+
+// Opens the backup at `place`, which has to be of the folder whose real path is `real_folder`.
+pub fn open(place: Path, real_folder: Str) -> Saved {
+  {
+    top = io.Folder.open_to_read(place)
+    if not top.exists(record_name) { fail Unusable.not_a_backup }
+
+    encoded = top.read(record_name)
+    record = records.decode(encoded) else fail Unusable.bad_record
+    if record.folder != real_folder { fail Unusable.other_folder(record.folder) }
+    reversal = record.reversal else fail Unusable.unsettled
+
+    files = top.subfolder(old_files)
+    found = scan.snapshot("{place}/before")
+    for path, sides in reversal {
+      if not has_copy(sides.before, found.entries.get(path)) { fail Unusable.damaged(path) }
+    }
+
+    Saved { reversal, files, stamps: found.stamps, seal: sha256.sha256(encoded) }
+  } catch io.Error(cause) {
+    fail Unusable.disk(cause)
+  }
+}
+
+// A folder is put back from the record, so its copy only has to be there.
+fn has_copy(before: Entry?, copied: Entry?) -> Bool {
+  if reversals.is_folder(before) { return reversals.is_folder(copied) }
+  before is none or before == copied
 }
