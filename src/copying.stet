@@ -46,11 +46,7 @@ fn Copier.fill(edit self, from: io.Folder, to: io.Folder, folder_path: Str) {
         finish(file, file.handle, path, entry)
         file.close()
       }
-      :link(target) => {
-        make_link(to, name, target)
-        set_owner(to, name, path, entry)
-        file_details.set_metadata(to, name, modified: entry.modified)
-      }
+      :link(target) => copy_link(to, name, target, path, entry)
       :special => panic("a folder with a special file is refused before it's copied")
     }
   }
@@ -58,6 +54,12 @@ fn Copier.fill(edit self, from: io.Folder, to: io.Folder, folder_path: Str) {
   // A folder is finished last. Filling it moves its time, its mode may keep us out, and its default
   // access list would spread to what's made in it.
   finish(to, to.handle, folder_path, @snapshot.entries[folder_path])
+}
+
+pub fn copy_link(to: io.Folder, name: Str, target: Str, path: Str, entry: Entry) {
+  make_link(to, name, target)
+  set_owner(to, name, path, entry)
+  file_details.set_metadata(to, name, modified: entry.modified)
 }
 
 // The target is kept byte for byte, which `file_details.make_symlink_below` wouldn't do for a/../b.
@@ -70,15 +72,18 @@ pub fn make_link(parent: io.Folder, name: Str, target: Str) {
 
 // The owner comes first, since setting it clears set-ID bits and capabilities. The mode comes after
 // the attributes, since it may forbid writing them.
-fn finish(opened: any file_details.Opened, handle: system.OpenFile, path: Str, entry: Entry) {
+pub fn finish(opened: any file_details.Opened, handle: system.OpenFile, path: Str, entry: Entry) {
   set_owner(opened, "", path, entry)
-  for attribute in entry.state.attributes {
+  set_attributes(handle, path, entry.state.attributes)
+  file_details.set_metadata(opened, mode: entry.state.mode, modified: entry.modified)
+}
+
+pub fn set_attributes(handle: system.OpenFile, path: Str, attributes: [Attribute]) {
+  for attribute in attributes {
     if FileControl.set_attribute(handle, attribute.name, attribute.value) is :failed(reason) {
       fail io.Error { path: "{path} (copying its attribute {attribute.name})", reason }
     }
   }
-
-  file_details.set_metadata(opened, mode: entry.state.mode, modified: entry.modified)
 }
 
 // Removes the access lists that aren't in `keep`, such as those inherited from the folder above.

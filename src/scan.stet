@@ -30,6 +30,12 @@ pub fn stamps(folder: Path) -> Map<Text, Stamp> {
   found
 }
 
+// Reads one path below `top`, or `top` itself.
+pub fn entry_in(top: io.Folder, path: Str) -> Entry? {
+  metadata = try file_details.metadata_in(top, path)
+  read_entry(top, path, metadata)
+}
+
 pub fn stamp_of(metadata: Metadata) -> Stamp {
   id = FileId { device: metadata.device, inode: metadata.inode }
   Stamp { id, hard_links: metadata.links, changed: metadata.changed }

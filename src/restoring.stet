@@ -1,0 +1,208 @@
+// Puts paths back from a backup, following no link.
+//
+// Whatever is put back is first made as a draft beside its place, and then renamed. So wherever
+// this stops, a path is as the run left it or as it was before, and a second undo can finish the
+// job. Nothing is written into a file that's there, since it may have another name by now.
+import codec
+import file_details
+import io
+import sha256
+import tasks
+import ./backups { Saved }
+import ./copying { OwnerNotKept }
+import ./removing { allowing_writes }
+import ./reversals { is_folder, is_unchanged }
+import ./scan
+import ./snapshots { Entry, FileId, Snapshot, State, name_of }
+
+// `now` is the reading of the folder in which nothing was in the way.
+type Restorer { top: read io.Folder, saved: read Saved, now: read Snapshot }
+
+// `paths` has each folder before what's in it. Returns what went wrong, having done all that it
+// could, unless it was canceled.
+pub fn put_back(folder: Path, saved: Saved, now: Snapshot, paths: [Text]) -> List<io.Error> {
+  top = io.Folder.open_to_edit(folder) catch e { return [e] }
+  restorer = Restorer { top, saved, now }
+  var troubles = List<io.Error>()
+
+  // These are the drafts of an undo that was killed.
+  stale = saved.reversal.keys().filter(path => now.entries.has(restorer.draft_of(path)))
+  _ = try_each(stale, edit troubles, path => restorer.remove_draft(path))
+
+  added = paths.filter(path => saved.reversal[path].before is none)
+  _ = try_each(added.reversed(), edit troubles, path => restorer.remove(path))
+
+  wanted = paths.filter(path => saved.reversal[path].before is not none)
+  folders = wanted.filter(path => is_folder(saved.reversal[path].before))
+  restored = try_each(folders, edit troubles, path => restorer.restore_folder(path))
+
+  // One sync for all the drafts is far quicker than one for each.
+  files = wanted.filter(path => not is_folder(saved.reversal[path].before))
+  var first_drafts = Map<FileId, Text>()
+  drafted = try_each(files, edit troubles, path => restorer.draft_file(path, edit first_drafts))
+  if attempt(edit troubles, () => top.sync_tree()) {
+    _ = try_each(drafted, edit troubles, path => restorer.install(path))
+  }
+
+  tasks.uncanceled(forever, () => {
+    _ = try_each(wanted, edit troubles, path => restorer.remove_draft(path))
+    _ = try_each(restored, edit troubles, path => restorer.set_time_if_new(path))
+    _ = attempt(edit troubles, () => top.sync_tree())
+  })
+
+  troubles
+}
+
+// Returns the paths for which `work` succeeded. A cancel stops it between two of them.
+fn try_each(
+  paths: [Text],
+  edit troubles: List<io.Error>,
+  work: fn(Str) fails io.Error | OwnerNotKept,
+) -> List<Text> {
+  var done = List<Text>()
+  for path in paths {
+    if not tasks.yield_now() { break }
+    if attempt(edit troubles, () => work(path)) { done.push(path) }
+  }
+
+  done
+}
+
+fn attempt(edit troubles: List<io.Error>, work: fn() fails io.Error | OwnerNotKept) -> Bool {
+  tasks.uncanceled(forever, work) catch e {
+    troubles.push(match e {
+      io.Error(cause) => cause
+      OwnerNotKept(lost) => io.Error { path: "{lost.path} (setting its owner)", reason: :denied }
+    })
+
+    return false
+  }
+
+  true
+}
+
+// Only an undo of this backup makes this name, and it's the same each time.
+fn Restorer.draft_of(self, path: Str) -> Text {
+  digest = sha256.sha256(concat([@saved.seal, path]))
+  "{path.trim_suffix(name_of(path))}.rehearse-{codec.hex(digest[..16])}"
+}
+
+fn Restorer.before(self, path: Str) -> Entry {
+  @saved.reversal[path].before else panic("only a path that was there is put back")
+}
+
+// Fails if another program has changed the path since the folder was read. Removing a name moves
+// the stamp of its folder and of its hard links, so a new stamp isn't enough to tell.
+fn Restorer.check_as_read(self, path: Str) {
+  stamp = file_details.metadata_in(@top, path).map(metadata => scan.stamp_of(metadata))
+  if stamp == @now.stamps.get(path) { return }
+  if not is_unchanged(@now.entries.get(path), scan.entry_in(@top, path)) {
+    fail @top.error(path, :changed)
+  }
+}
+
+fn Restorer.remove(self, path: Str) {
+  @check_as_read(path)
+  removing.remove(@top, path)
+}
+
+fn Restorer.remove_draft(self, path: Str) {
+  removing.remove(@top, @draft_of(path)) catch e {
+    if e.reason is not :missing | :not_folder | :link { fail e }  // Or its folder isn't back.
+  }
+}
+
+fn Restorer.restore_folder(self, path: Str) {
+  if is_folder(@now.entries.get(path)) {
+    @check_as_read(path)
+    if path.is_empty() { @mend(@top, path) } else { @mend(@top.subfolder(path), path) }
+    return
+  }
+
+  draft_path = @draft_of(path)
+  @top.with_parent(draft_path, (parent, name) => {
+    allowing_writes(parent, () => parent.make_folders(name, mode: 0o700, durable: false))
+  })
+
+  draft = @top.subfolder(draft_path)
+  copying.drop_access_lists(draft.handle, path, keep: [])
+  copying.finish(draft, draft.handle, path, @before(path))
+  draft.sync()
+  @check_draft(path)
+  @install(path)
+}
+
+// A folder that's still there may hold later work, so it's changed where it is.
+fn Restorer.mend(self, folder: io.Folder, path: Str) {
+  (left, wanted) = (@now.entries[path].state, @before(path).state)
+  set_state(folder, path, wanted) catch e {
+    set_state(folder, path, left) catch _ {}  // A mix of the two would be in a second undo's way.
+    fail e
+  }
+
+  for attribute in scan.attributes_of(folder.handle, path) {
+    if not wanted.attributes.has(attribute) {
+      note = "remove its attribute {attribute.name} by hand, with setfattr -x"
+      fail io.Error { path: "{folder.name} ({note})", reason: :unsupported }
+    }
+  }
+}
+
+fn set_state(folder: io.Folder, path: Str, state: State) {
+  file_details.set_metadata(folder, mode: state.mode, user: state.user, group: state.group)
+  copying.drop_access_lists(folder.handle, path, keep: state.attributes)
+  allowing_writes(folder, () => copying.set_attributes(folder.handle, path, state.attributes))
+}
+
+// Makes the draft of a file or a link. Those that are hard links in the backup stay so.
+fn Restorer.draft_file(self, path: Str, edit first_drafts: Map<FileId, Text>) {
+  (entry, id, draft_path) = (@before(path), @saved.stamps[path].id, @draft_of(path))
+  @top.with_parent(draft_path, (parent, name) => allowing_writes(parent, () => {
+    if first_drafts.get(id) is some(first) {
+      file_details.make_hard_link_in(@top, first, draft_path)
+    } else if entry.state.contents is :link(target) {
+      copying.copy_link(parent, name, target, path, entry)
+    } else {
+      file = parent.create_new(name, replacing: none, mode: 0o600)
+      copying.drop_access_lists(file.handle, path, keep: [])
+      @saved.files.open(path).read_with(chunk => file.add(chunk))
+      copying.finish(file, file.handle, path, entry)
+      file.close()
+    }
+  }))
+
+  @check_draft(path)
+  _ = first_drafts.get_or_insert(id, draft_path)
+}
+
+fn Restorer.check_draft(self, path: Str) {
+  if not is_unchanged(@before(path), scan.entry_in(@top, @draft_of(path))) {
+    fail io.Error { path: "{path} (its copy isn't as it was)", reason: :changed }
+  }
+}
+
+// Renames the draft to `path`. What was there may be left under the draft's name.
+fn Restorer.install(self, path: Str) {
+  (draft, present) = (name_of(@draft_of(path)), @now.entries.get(path))
+  @top.with_parent(path, (parent, name) => allowing_writes(parent, () => {
+    @check_as_read(path)
+    if is_folder(present) and not parent.list_names(name).is_empty() {
+      fail parent.error(name, :not_empty)
+    }
+
+    if present is none {
+      parent.rename_new(draft, name, durable: false)
+    } else if not is_folder(present) and not is_folder(@before(path)) {
+      parent.rename(draft, name, durable: false)
+    } else if not parent.swap(draft, name, durable: false) {
+      parent.remove(name, durable: false)
+      parent.rename_new(draft, name, durable: false)
+    }
+  }))
+}
+
+// Filling a folder moves its time. With its old one, a folder that's moved back is a rename.
+fn Restorer.set_time_if_new(self, path: Str) {
+  if is_folder(@now.entries.get(path)) { return }
+  file_details.set_metadata(@top, path, modified: @before(path).modified)
+}
