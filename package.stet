@@ -3,6 +3,6 @@ stet 55 sha384:26ddffcae810c9e652173bd82c143449b901fbec22662ef3d37be99e9c436ea6b
 // All that this program may access. If its code needs more, stet check says what to add.
 limits src/main.stet
   may read anything           // To see where an absolute path in the script leads.
-  may edit $1, $--backup, $TMPDIR, /tmp  // It only locks $1. The script is what changes it.
+  may edit $1, $--backup, $TMPDIR, /tmp  // Only the script and an undo change $1.
   may run anything            // The script's copy has a path that's only known at run time.
   only src/launcher may use programs

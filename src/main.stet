@@ -1,16 +1,19 @@
 // rehearse FOLDER SCRIPT [ARGUMENT...] --scope PATTERN [--max-deletions N ...]
+// rehearse FOLDER --undo DIR
 import cli
 import io
 import sockets
 import system
 import tasks
-import ./backups { NoBackup }
+import ./backups { NoBackup, Unusable }
 import ./copying { OwnerNotKept }
 import ./launcher { Launcher, Processes }
 import ./limits { Limit, Limits }
 import ./report
+import ./restoring
 import ./scopes { Scope }
 import ./stages { TempFolderInside }
+import ./undo { UndoOutcome }
 import ./wording
 import ./workflow { CopyDiffers, CopyIsOriginal, CopyUnreadable, FolderInUse, Job, Outcome }
 
@@ -18,7 +21,7 @@ import ./workflow { CopyDiffers, CopyIsOriginal, CopyUnreadable, FolderInUse, Jo
 claim never uses Launcher except [workflow.run]
 claim never uses programs except [Launcher]
 
-// Apart from the script's runs, the lock, the stage and the backup, files are only read.
+// Apart from the script's runs, the lock, the stage, the backup and an undo, files are only read.
 claim never uses files except [
   files.read,
   Launcher,
@@ -27,21 +30,24 @@ claim never uses files except [
   backups.make,
   backups.Backup.settle,
   backups.Backup.discard,
+  restoring.put_back,
 ]
 
 // Tries SCRIPT on a private copy of FOLDER. If its changes fit the scope and limits, runs it on
 // FOLDER and checks that it does the same. Put -- before any ARGUMENT that begins with a dash.
 data Options {
   folder: cli.File,
-  script: cli.File,
+  script: cli.File?,
   arguments: List<Text>,
-  scope: List<Text>,         // allow changes to matching paths and all below them; . is everything
-  max_additions: Limit = 0,  // how many paths may be added
-  max_edits: Limit = 0,      // how many paths may be edited
-  max_renames: Limit = 0,    // how many paths may be renamed
-  max_deletions: Limit = 0,  // how many paths may be deleted
-  rehearse_only: Bool,       // judge the rehearsal, and never start the real run
-  backup: cli.File?,         // save the starting state in the new folder DIR before the real run
+  scope: List<Text>,      // allow changes to matching paths and all below them; . is everything
+  max_additions: Limit?,  // how many paths may be added (0 by default)
+  max_edits: Limit?,      // how many paths may be edited (0 by default)
+  max_renames: Limit?,    // how many paths may be renamed (0 by default)
+  max_deletions: Limit?,  // how many paths may be deleted (0 by default)
+  rehearse_only: Bool,    // judge the rehearsal, and never start the real run
+  backup: cli.File?,      // save the starting state in the new folder DIR before the real run
+  // take back the real run whose backup is in DIR; takes no SCRIPT or other option
+  undo: cli.File?,
 }
 
 Options is cli.Cli {
@@ -50,9 +56,18 @@ Options is cli.Cli {
   arguments as "ARGUMENT"
   scope as "--scope PATTERN"
   backup as "--backup DIR"
+  undo as "--undo DIR"
 }
 
-// After 1 or 2, the real run wasn't started.
+fn Options.has_any_for_a_run(self) -> Bool {
+  @script is not none
+    or not @scope.is_empty()
+    or [@max_additions, @max_edits, @max_renames, @max_deletions].any(limit => limit is not none)
+    or @rehearse_only
+    or @backup is not none
+}
+
+// After 1 or 2, the real run wasn't started, or the undo changed nothing.
 const refused_code: u8 = 1
 const trouble_code: u8 = 2
 const surprise_code: u8 = 3
@@ -63,11 +78,23 @@ table exit_code_of(outcome: Outcome) -> u8 {
   :surprised(_, _) or :unchecked(_, _) => surprise_code
 }
 
+table undo_exit_code_of(outcome: UndoOutcome) -> u8 {
+  :undone(_)                               => 0
+  :refused(_)                              => refused_code
+  :unfinished(_, _, _) or :unchecked(_, _) => surprise_code
+}
+
+const in_use = "another run has locked the folder"
+
 fn report_trouble(message: Str) -> u8 {
-  io.report(
-    trouble_code,
-    "rehearse: {system.unquoted_line(message)}. The real run was not started.",
-  )
+  io.report(trouble_code, "rehearse: {system.unquoted_line(message)}")
+}
+
+// The exit code says what became of the folder, even if the report has to go elsewhere.
+fn print_verdict(text: Str) {
+  tasks.uncanceled(forever, () => io.write_stdout(text)) catch e {
+    io.print_error("rehearse: {e}, so the rest of the report is here:\n{text.trim_end()}")
+  }
 }
 
 fn run(job: Job, backup_name: Text?) -> u8 {
@@ -78,25 +105,48 @@ fn run(job: Job, backup_name: Text?) -> u8 {
   claim result <= 3
 
   outcome = workflow.run(job) catch e {
-    return report_trouble(match e {
+    reason = match e {
       io.Error(cause) => "{cause}"
       CopyUnreadable(left) => "the rehearsal {wording.of_ending(left.ending)}, and its copy couldn't be read afterward: {left.cause}"
-      NoBackup(reason) => wording.of_no_backup(reason)
-      FolderInUse(_) => "another run has locked the folder"
+      NoBackup(cause) => wording.of_no_backup(cause)
+      FolderInUse(_) => in_use
       TempFolderInside(_) => "the temporary folder is inside the folder, so set TMPDIR to another"
       OwnerNotKept(lost) => "a copy of {wording.of_path(lost.path)} can't have its owner and group, so run this as its owner or as root"
       CopyDiffers(copied) => "the copy of {wording.of_path(copied.path)} isn't like the original, which is changing or needs TMPDIR on the same kind of disk"
       CopyIsOriginal(shared) => "the copy of {wording.of_path(shared.path)} can't be told apart from the original, so set TMPDIR to a folder on another disk"
-    })
+    }
+
+    return report_trouble("{reason}. The real run was not started.")
   }
 
-  // The exit code says what became of the folder, even if the report has to go elsewhere.
-  text = report.of_outcome(outcome) + report.of_backup(outcome, backup_name)
-  tasks.uncanceled(forever, () => io.write_stdout(text)) catch e {
-    io.print_error("rehearse: {e}, so the rest of the report is here:\n{text.trim_end()}")
-  }
-
+  print_verdict(report.of_outcome(outcome) + report.of_backup(outcome, backup_name))
   exit_code_of(outcome)
+}
+
+fn run_undo(folder: Path, backup: Path) -> u8 {
+  outcome = undo.run(folder, backup) catch e {
+    reason = match e {
+      io.Error(cause) => "{cause}"
+      FolderInUse(_) => in_use
+      Unusable(cause) => wording.of_unusable(cause)
+    }
+
+    return report_trouble("{reason}. Nothing was undone.")
+  }
+
+  if outcome is :unfinished(_, _, troubles) | :unchecked(_, troubles) {
+    for trouble in troubles { io.print_error("rehearse: {trouble}") }
+  }
+
+  print_verdict(report.of_undo(outcome))
+  undo_exit_code_of(outcome)
+}
+
+// Reporting on work that was cut short takes as long as reading the folder does.
+fn until_signal(work: fn() -> u8) -> u8 {
+  (exit_code, received) = sockets.until_signal([:int, :term, :hup], forever, work)
+  if received is some(signal) { Signals.exit_with_signal(signal) }
+  exit_code
 }
 
 fn main() -> u8 {
@@ -104,26 +154,41 @@ fn main() -> u8 {
   claim before workflow.run(job) {
     last cli.read<Options> returned options
       and job.folder == options.folder.path()
-      and job.script == options.script.path()
+      and job.script == options.script?.path()
       and job.arguments == options.arguments
       and last Scope.parse(options.scope) returned scope
       and identical(job.limits.scope, scope)
-      and job.limits.additions == options.max_additions
-      and job.limits.edits == options.max_edits
-      and job.limits.renames == options.max_renames
-      and job.limits.deletions == options.max_deletions
+      and job.limits.additions == (options.max_additions else 0)
+      and job.limits.edits == (options.max_edits else 0)
+      and job.limits.renames == (options.max_renames else 0)
+      and job.limits.deletions == (options.max_deletions else 0)
       and job.rehearse_only == options.rehearse_only
       and job.backup == options.backup?.path()
   }
 
   claim workflow.run.calls.size <= 1
   claim if result == 1 or result == 2 { workflow.run_for_real never called }
-  claim if result == 3 { workflow.run_for_real called }
+  claim if result == 3 { workflow.run_for_real called or restoring.put_back called }
   claim if result == 0 {
     workflow.run_for_real never called or workflow.run returned :matched
   }
 
   options = cli.read<Options>("rehearse", reject_repeats: true) catch e { return cli.report(e) }
+  if options.undo is some(backup) {
+    if options.has_any_for_a_run() {
+      return cli.report(cli.invalid("rehearse", "--undo takes no script and no other option"))
+    }
+
+    folder = options.folder.path()
+    return until_signal(() => run_undo(folder, backup.path()))
+  }
+
+  script = options.script else return cli.report(
+    cli.invalid(
+      "rehearse",
+      "too few arguments for FOLDER SCRIPT [ARGUMENT...]: expected at least 2",
+    )
+  )
   scope = Scope.parse(options.scope) catch e {
     return cli.report(
       cli.invalid("rehearse", "--scope {e.pattern}: {system.unquoted_line(e.reason)}")
@@ -132,24 +197,20 @@ fn main() -> u8 {
 
   job = Job {
     folder: options.folder.path(),
-    script: options.script.path(),
+    script: script.path(),
     arguments: options.arguments,
     limits: Limits {
       scope,
-      additions: options.max_additions,
-      edits: options.max_edits,
-      renames: options.max_renames,
-      deletions: options.max_deletions,
+      additions: options.max_additions else 0,
+      edits: options.max_edits else 0,
+      renames: options.max_renames else 0,
+      deletions: options.max_deletions else 0,
     },
     rehearse_only: options.rehearse_only,
     backup: options.backup?.path(),
   }
 
-  // Reporting on a real run that was cut short takes as long as reading the folder does.
-  (exit_code, received) = sockets.until_signal([:int, :term, :hup], forever, () => {
+  until_signal(() => {
     with Launcher = Processes {} { run(job, options.backup?.text()) }
   })
-
-  if received is some(signal) { Signals.exit_with_signal(signal) }
-  exit_code
 }

@@ -14,6 +14,15 @@ test "a mistake in the command line exits with 2" with scenarios {
       ("data plain.sh --max-edits 1 --max-edits 9", "twice"),
       ("data plain.sh --scope ../x", "relative path"),
       ("data plain.sh --rehearse", "unknown option"),
+      ("data plain.sh --undo saved", "no script and no other option"),
+      ("data --undo=saved --max-edits 0", "no script and no other option"),
+      ("data --undo saved --scope .", "no script and no other option"),
+      ("data --undo saved --rehearse-only", "no script and no other option"),
+      ("data --backup other --undo saved", "no script and no other option"),
+      ("data --undo saved --undo saved", "twice"),
+      ("--undo saved", "too few"),
+      ("data --undo data", "isn't a backup. Nothing was undone."),
+      ("data plain.sh -- --undo saved", "has to be executable"),
     ] {
       result = run_command(line)
       expect result.exit_code == 2 and result.stderr.contains(complaint)

@@ -4,11 +4,13 @@ import ./changes { Changes }
 import ./gate { Run }
 import ./limits { Class, count_of }
 import ./surprises { Surprise }
+import ./undo { UndoOutcome }
 import ./wording
 import ./workflow { Outcome }
 
 pub const rehearsal_heading = "== Rehearsal\n"
 pub const real_run_heading = "== Real run, if nothing has changed meanwhile\n"
+pub const undo_heading = "== Undo\n"
 
 pub fn of_changes(run_name: Str, changes: Changes) -> Text {
   if changes.is_empty() { return "The {run_name} changed nothing.\n" }
@@ -48,6 +50,20 @@ pub fn of_backup(outcome: Outcome, backup: Text?) -> Text {
   "The backup is in {wording.of_path(name)}.\n"
 }
 
+pub fn of_undo(outcome: UndoOutcome) -> Text {
+  match outcome {
+    :refused(paths) =>
+      "REFUSED. Nothing was undone.\n" + flagged_paths(paths, "has changed since the real run")
+    :undone(changes) => of_changes("undo", changes) + "OK. The real run has been undone.\n"
+    :unfinished(changes, paths, _) => of_changes("undo", changes)
+      + "FAILED. The undo didn't finish. Run it again to finish it.\n"
+      + flagged_paths(paths, "isn't back")
+    :unchecked(paths, _) =>
+      "FAILED. The folder couldn't be read after the undo. Run it again to finish it.\n"
+        + flagged_paths(paths, "may not be back")
+  }
+}
+
 pub fn of_changed_original(path: Text) -> Text { "! {wording.of_objection(:folder_changed(path))}" }
 
 pub fn of_unchecked_original(cause: io.Error) -> Text {
@@ -63,6 +79,10 @@ fn surprise_lines(real: Run, surprises: [Surprise]) -> List<Text> {
   }
 
   lines
+}
+
+fn flagged_paths(paths: [Text], finding: Str) -> Text {
+  flagged(paths.map(path => "{wording.of_path(path)} {finding}"))
 }
 
 fn flagged(lines: [Text]) -> Text { lines.map(line => "! {line}\n").join("") }

@@ -183,16 +183,17 @@ fn Restorer.check_draft(self, path: Str) {
 
 // Renames the draft to `path`. What was there may be left under the draft's name.
 fn Restorer.install(self, path: Str) {
-  (draft, present) = (name_of(@draft_of(path)), @now.entries.get(path))
+  draft = copy name_of(@draft_of(path))
+  replaces_folder = is_folder(@now.entries.get(path))
   @top.with_parent(path, (parent, name) => allowing_writes(parent, () => {
     @check_as_read(path)
-    if is_folder(present) and not parent.list_names(name).is_empty() {
+    if replaces_folder and not parent.list_names(name).is_empty() {
       fail parent.error(name, :not_empty)
     }
 
-    if present is none {
+    if not @now.entries.has(path) {
       parent.rename_new(draft, name, durable: false)
-    } else if not is_folder(present) and not is_folder(@before(path)) {
+    } else if not replaces_folder and not is_folder(@before(path)) {
       parent.rename(draft, name, durable: false)
     } else if not parent.swap(draft, name, durable: false) {
       parent.remove(name, durable: false)

@@ -1,6 +1,6 @@
 // Puts each finding into one line of words.
 import system
-import ./backups { NoBackup }
+import ./backups { NoBackup, Unusable }
 import ./changes { Change }
 import ./file_times
 import ./gate { Objection }
@@ -146,6 +146,17 @@ pub fn of_no_backup(reason: NoBackup) -> Text {
       "the backup of {of_path(path)} isn't like the original, so put it on the same kind of disk"
     :owner_not_kept(path) => "the backup of {of_path(path)} can't have its owner and group"
     :disk(cause) => "the backup couldn't be made: {cause}"
+  }
+}
+
+pub fn of_unusable(reason: Unusable) -> Text {
+  match reason {
+    :not_a_backup => "that folder isn't a backup"
+    :bad_record => "that folder isn't a backup, or its record is damaged"
+    :damaged(path) => "the backup is damaged: its copy of {of_path(path)} is gone or has changed"
+    :other_folder(path) => "the backup is of another folder, {of_path(path)}"
+    :unsettled => "the backup never learned the real run's changes, so fetch the old files by hand"
+    :disk(cause) => "the backup couldn't be read: {cause}"
   }
 }
 

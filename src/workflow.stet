@@ -228,7 +228,7 @@ fn back_up(job: Job, start: Start) -> Backup? {
   backups.make(try job.backup, job.folder, start.folder)
 }
 
-fn lock(folder: Path) -> io.Lock {
+pub fn lock(folder: Path) -> io.Lock {
   io.Folder.open_to_edit(folder).lock(wait: 0s) catch io.Error { reason: :busy, .. } {
     fail FolderInUse {}
   }
