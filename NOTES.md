@@ -60,6 +60,7 @@ Each of these has been tried, and does what it says today.
 - An undo lists every later path below a folder that would have to go, and every missing folder above a path that isn't back, not just the top one.
 - A folder that an undo makes again gets its old modification time. One that stayed doesn't.
 - An undo makes each file, link or folder under a name that begins with `.rehearse-`, beside its place, and then renames it. If it's killed, the next undo of that backup removes those.
+- A folder that stayed gets its owner, attributes and mode back in several steps, with such a name beside it meanwhile. While that name is there, a mix of what the folder had and what the run left isn't in a second undo's way.
 - An undo looks at each path again just before it replaces or removes it. If it has changed meanwhile, it's left, and isn't back.
 - An undo goes on past a path that it can't put back, and gives the reasons on standard error. It also exits with 3 if all is back but couldn't be synced. A signal stops it between two paths, and it reports before it ends by that signal.
 - If its owner may not write to a folder, an undo allows that for one step at a time, and puts the mode back.

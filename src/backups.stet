@@ -86,7 +86,7 @@ fn fill(place: Path, folder: Path, start: Snapshot) -> Backup {
   file_details.set_metadata(top, mode: 0o700)
   top.make_folders(old_files, mode: 0o700, durable: false)
   copying.copy_folder(io.Folder.open_to_read(folder), top.subfolder(old_files), start)
-  top.sync_tree()
+  copying.sync(top)
   io.sync_parent(place)
 
   copied = scan.snapshot("{place}/before")

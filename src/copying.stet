@@ -108,3 +108,14 @@ fn set_owner(opened: any file_details.Opened, name: Str, path: Str, entry: Entry
     fail OwnerNotKept { path }
   }
 }
+
+// Makes all that's below `top` durable. A link can't be synced by itself, so its owner and time are
+// only safe once its whole disk has been. Some kinds of disk can't do that.
+pub fn sync(top: io.Folder) {
+  top.sync_tree()
+  match FileControl.sync_filesystem(top.handle) {
+    :done | :failed(:invalid) => {}
+    :failed(reason) => fail top.error("", reason)
+    :timed_out | :canceled | :malformed => fail top.error("", :canceled)
+  }
+}

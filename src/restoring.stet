@@ -13,7 +13,7 @@ import ./copying { OwnerNotKept }
 import ./removing { allowing_writes }
 import ./reversals { is_folder, is_unchanged }
 import ./scan
-import ./snapshots { Entry, FileId, Snapshot, State, name_of }
+import ./snapshots { Entry, FileId, Snapshot, name_of }
 
 // `now` is the reading of the folder in which nothing was in the way.
 type Restorer { top: read io.Folder, saved: read Saved, now: read Snapshot }
@@ -25,9 +25,7 @@ pub fn put_back(folder: Path, saved: Saved, now: Snapshot, paths: [Text]) -> Lis
   restorer = Restorer { top, saved, now }
   var troubles = List<io.Error>()
 
-  // These are the drafts of an undo that was killed.
-  stale = saved.reversal.keys().filter(path => now.entries.has(restorer.draft_of(path)))
-  _ = try_each(stale, edit troubles, path => restorer.remove_draft(path))
+  _ = try_each(begun(saved, now).keys(), edit troubles, path => restorer.remove_draft(path))
 
   added = paths.filter(path => saved.reversal[path].before is none)
   _ = try_each(added.reversed(), edit troubles, path => restorer.remove(path))
@@ -40,17 +38,22 @@ pub fn put_back(folder: Path, saved: Saved, now: Snapshot, paths: [Text]) -> Lis
   files = wanted.filter(path => not is_folder(saved.reversal[path].before))
   var first_drafts = Map<FileId, Text>()
   drafted = try_each(files, edit troubles, path => restorer.draft_file(path, edit first_drafts))
-  if attempt(edit troubles, () => top.sync_tree()) {
+  if attempt(edit troubles, () => copying.sync(top)) {
     _ = try_each(drafted, edit troubles, path => restorer.install(path))
   }
 
   tasks.uncanceled(forever, () => {
     _ = try_each(wanted, edit troubles, path => restorer.remove_draft(path))
     _ = try_each(restored, edit troubles, path => restorer.set_time_if_new(path))
-    _ = attempt(edit troubles, () => top.sync_tree())
+    _ = attempt(edit troubles, () => copying.sync(top))
   })
 
   troubles
+}
+
+// Returns the paths whose drafts an earlier undo has left.
+pub fn begun(saved: Saved, now: Snapshot) -> Set<Text> {
+  Set.of(saved.reversal.keys().filter(path => now.entries.has(draft_of(saved, path))))
 }
 
 // Returns the paths for which `work` succeeded. A cancel stops it between two of them.
@@ -82,8 +85,8 @@ fn attempt(edit troubles: List<io.Error>, work: fn() fails io.Error | OwnerNotKe
 }
 
 // Only an undo of this backup makes this name, and it's the same each time.
-fn Restorer.draft_of(self, path: Str) -> Text {
-  digest = sha256.sha256(concat([@saved.seal, path]))
+fn draft_of(saved: Saved, path: Str) -> Text {
+  digest = sha256.sha256(concat([saved.seal, path]))
   "{path.trim_suffix(name_of(path))}.rehearse-{codec.hex(digest[..16])}"
 }
 
@@ -107,7 +110,11 @@ fn Restorer.remove(self, path: Str) {
 }
 
 fn Restorer.remove_draft(self, path: Str) {
-  removing.remove(@top, @draft_of(path)) catch e {
+  sides = @saved.reversal[path]
+  {
+    if is_folder(sides.left) and sides.is_part_way(scan.entry_in(@top, path)) { return }
+    removing.remove(@top, draft_of(@saved, path))
+  } catch e {
     if e.reason is not :missing | :not_folder | :link { fail e }  // Or its folder isn't back.
   }
 }
@@ -119,7 +126,7 @@ fn Restorer.restore_folder(self, path: Str) {
     return
   }
 
-  draft_path = @draft_of(path)
+  draft_path = draft_of(@saved, path)
   @top.with_parent(draft_path, (parent, name) => {
     allowing_writes(parent, () => parent.make_folders(name, mode: 0o700, durable: false))
   })
@@ -130,15 +137,23 @@ fn Restorer.restore_folder(self, path: Str) {
   draft.sync()
   @check_draft(path)
   @install(path)
+
+  // Or a power cut could leave what's put in it under the draft's name.
+  @top.with_parent(path, (parent, _) => parent.sync())
 }
 
-// A folder that's still there may hold later work, so it's changed where it is.
+// A folder that's still there may hold later work, so it's changed where it is, in several steps.
+// Until they're done, an empty draft tells a second undo that it may be part way back.
 fn Restorer.mend(self, folder: io.Folder, path: Str) {
-  (left, wanted) = (@now.entries[path].state, @before(path).state)
-  set_state(folder, path, wanted) catch e {
-    set_state(folder, path, left) catch _ {}  // A mix of the two would be in a second undo's way.
-    fail e
-  }
+  @top.with_parent(draft_of(@saved, path), (parent, name) => {
+    allowing_writes(parent, () => parent.open_to_write(name, mode: 0o600).close())
+  })
+
+  wanted = @before(path).state
+  file_details.set_metadata(folder, user: wanted.user, group: wanted.group)
+  copying.drop_access_lists(folder.handle, path, keep: wanted.attributes)
+  allowing_writes(folder, () => copying.set_attributes(folder.handle, path, wanted.attributes))
+  file_details.set_metadata(folder, mode: wanted.mode)
 
   for attribute in scan.attributes_of(folder.handle, path) {
     if not wanted.attributes.has(attribute) {
@@ -148,15 +163,9 @@ fn Restorer.mend(self, folder: io.Folder, path: Str) {
   }
 }
 
-fn set_state(folder: io.Folder, path: Str, state: State) {
-  file_details.set_metadata(folder, mode: state.mode, user: state.user, group: state.group)
-  copying.drop_access_lists(folder.handle, path, keep: state.attributes)
-  allowing_writes(folder, () => copying.set_attributes(folder.handle, path, state.attributes))
-}
-
 // Makes the draft of a file or a link. Those that are hard links in the backup stay so.
 fn Restorer.draft_file(self, path: Str, edit first_drafts: Map<FileId, Text>) {
-  (entry, id, draft_path) = (@before(path), @saved.stamps[path].id, @draft_of(path))
+  (entry, id, draft_path) = (@before(path), @saved.stamps[path].id, draft_of(@saved, path))
   @top.with_parent(draft_path, (parent, name) => allowing_writes(parent, () => {
     if first_drafts.get(id) is some(first) {
       file_details.make_hard_link_in(@top, first, draft_path)
@@ -176,14 +185,14 @@ fn Restorer.draft_file(self, path: Str, edit first_drafts: Map<FileId, Text>) {
 }
 
 fn Restorer.check_draft(self, path: Str) {
-  if not is_unchanged(@before(path), scan.entry_in(@top, @draft_of(path))) {
+  if not is_unchanged(@before(path), scan.entry_in(@top, draft_of(@saved, path))) {
     fail io.Error { path: "{path} (its copy isn't as it was)", reason: :changed }
   }
 }
 
 // Renames the draft to `path`. What was there may be left under the draft's name.
 fn Restorer.install(self, path: Str) {
-  draft = copy name_of(@draft_of(path))
+  draft = copy name_of(draft_of(@saved, path))
   replaces_folder = is_folder(@now.entries.get(path))
   @top.with_parent(path, (parent, name) => allowing_writes(parent, () => {
     @check_as_read(path)

@@ -57,10 +57,29 @@ pub fn not_back(reversal: Reversal, now: Entries) -> List<Text> {
   reversal.keys().filter(path => not is_unchanged(reversal[path].before, now.get(path))).sorted()
 }
 
-// Returns the paths that stop an undo, in order.
-pub fn obstacles(reversal: Reversal, now: Entries) -> List<Text> {
+// A folder's owner, attributes and mode can't be put back in one step. This says whether a folder
+// has a mix of what it had and what the run left, and nothing newer.
+pub fn Sides.is_part_way(self, now: Entry?) -> Bool {
+  (some(before), some(left), some(mixed)) =
+    (@before?.state, @left?.state, now?.state) else return false
+  [before, left, mixed].all(state => state.contents is :folder)
+    and mixed != before
+    and mixed != left
+    and [before, left].any(side => side.user == mixed.user and side.group == mixed.group)
+    and [before, left].any(side => side.mode % 0o1000 == mixed.mode % 0o1000)
+    and [before, left].any(side => side.mode / 0o1000 == mixed.mode / 0o1000)
+    and mixed.attributes.all(found => before.attributes.has(found) or left.attributes.has(found))
+}
+
+// Returns the paths that stop an undo, in order. `begun` has those that an earlier undo was at work
+// on when it stopped.
+pub fn obstacles(reversal: Reversal, now: Entries, begun: Set<Text> = Set()) -> List<Text> {
   pending = not_back(reversal, now)
-  edited = pending.filter(path => not is_unchanged(reversal[path].left, now.get(path)))
+  edited = pending.filter(path => {
+    not is_unchanged(reversal[path].left, now.get(path))
+      and not (begun.has(path) and reversal[path].is_part_way(now.get(path)))
+  })
+
   later = now.keys().filter(path => {
     not reversal.has(path) and folders_above(path).any(above => has_to_go(above, reversal))
   })

@@ -71,3 +71,13 @@ test "a folder isn't needed for an added path that has gone with it" {
   reversal = Reversal.of_pairs([("logs/done", Sides { before: none, left: file("ran") })])
   expect obstacles(reversal, tree([("", folder())])) == []
 }
+
+test "a folder that's part way back is only let by where an undo had begun on it" {
+  var left = entry(:folder, mode: 0o700)
+  left.state.user = 7
+  reversal = Reversal.of_pairs([("logs", Sides { before: folder(), left })])
+  (mixed, newer) = (entry(:folder, mode: 0o700), entry(:folder, mode: 0o750))
+  expect obstacles(reversal, tree([("logs", mixed)])) == ["logs"]
+  expect obstacles(reversal, tree([("logs", mixed)]), Set<Text>.of(["logs"])) == []
+  expect obstacles(reversal, tree([("logs", newer)]), Set<Text>.of(["logs"])) == ["logs"]
+}

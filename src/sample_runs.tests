@@ -5,6 +5,7 @@ import system { FakeDisk, FileTime }
 import tasks
 import ./backups
 import ./changes { classify }
+import ./copying
 import ./reversals
 import ./scan
 import ./snapshots { Entries }
@@ -27,7 +28,7 @@ pub fn with_backup(script: fn(io.Folder) fails io.Error) -> Entries {
   left = scan.snapshot("data").entries
   changes = classify(start.entries, left)
   backup.settle(reversals.of(changes, start.entries, left), start.entries)
-  io.sync_tree(".")
+  copying.sync(io.Folder.open_to_edit("."))
   _ = tasks.sleep(1s)
   start.entries
 }

@@ -20,7 +20,7 @@ pub fn run(folder: Path, backup: Path) -> UndoOutcome {
   _lock = workflow.lock(folder)
   saved = backups.open(backup, io.real_path(folder))
   now = scan.snapshot(folder)
-  obstacles = reversals.obstacles(saved.reversal, now.entries)
+  obstacles = reversals.obstacles(saved.reversal, now.entries, restoring.begun(saved, now))
   if not obstacles.is_empty() { return :refused(obstacles) }
 
   io.write_stdout(report.undo_heading)

@@ -490,6 +490,7 @@ const most_calls_with_backup = 700
 
 test "whichever disk call fails, a real run has a backup that outlasts a power cut" {
   set_time_limit(120s)
+  file_details.make_symlink("a", "data/link")
   (job, before) = (job_with_backup(), scan.snapshot("data").entries)
   io.sync_tree(".")
   failing_call = each(0..=most_calls_with_backup)
