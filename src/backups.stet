@@ -65,8 +65,32 @@ pub fn check_place(given: Path, folder: Path) -> Path {
   }
 }
 
+// Whether the backup was synced after it was filled, and was then read and found to match `start`.
+pub spec fn is_whole(backup: Backup, start: Snapshot) -> Bool {
+  after copying.copy_folder returned _ { io.Folder.sync_tree returned _ }
+    and io.sync_parent(backup.place) returned _
+    and any scan.snapshot(read) returned copied {
+      read == old_files_in(backup.place)
+        and every path: Text { copied.entries.get(path) == start.entries.get(path) }
+    }
+}
+
+fn old_files_in(place: Path) -> Path { "{place}/before" }
+
 // Copies `folder` to the new folder `given`. If that fails, nothing is left there.
 pub fn make(given: Path, folder: Path, start: Snapshot) -> Backup {
+  claim before file_details.make_folder(made, mode) {
+    last check_place(given, folder) returned place and made == place and mode == 0o700
+  }
+
+  // Only the folder that this call has made is ever removed.
+  claim before remove(removed) { file_details.make_folder(removed) returned _ }
+  claim if fails {
+    after file_details.make_folder returned _ { remove called }
+  }
+
+  claim if succeeds { is_whole(result, start) and remove never called }
+
   place = check_place(given, folder)  // A link on the way may have changed during the rehearsal.
   file_details.make_folder(place, 0o700, durable: false) catch cause { fail NoBackup.disk(cause) }
 
@@ -89,7 +113,7 @@ fn fill(place: Path, folder: Path, start: Snapshot) -> Backup {
   copying.sync(top)
   io.sync_parent(place)
 
-  copied = scan.snapshot("{place}/before")
+  copied = scan.snapshot(old_files_in(place))
   if differences.between(start.entries, copied.entries).first() is some(path) {
     fail NoBackup.differs(path)
   }
@@ -142,6 +166,15 @@ fn remove(place: Path) {
 
 // Opens the backup at `place`, which has to be of the folder whose real path is `real_folder`.
 pub fn open(place: Path, real_folder: Str) -> Saved {
+  // It's of this folder, knows the run's changes, and has each old file as it was.
+  claim if succeeds {
+    last records.decode returned some(record)
+      and record.folder == real_folder
+      and identical(record.reversal, some(result.reversal))
+      and last scan.snapshot(old_files_in(place)) returned found
+      and every path, sides in result.reversal { has_copy(sides.before, found.entries.get(path)) }
+  }
+
   {
     top = io.Folder.open_to_read(place)
     if not top.exists(record_name) { fail Unusable.not_a_backup }
@@ -152,7 +185,7 @@ pub fn open(place: Path, real_folder: Str) -> Saved {
     reversal = record.reversal else fail Unusable.unsettled
 
     files = top.subfolder(old_files)
-    found = scan.snapshot("{place}/before")
+    found = scan.snapshot(old_files_in(place))
     for path, sides in reversal {
       if not has_copy(sides.before, found.entries.get(path)) { fail Unusable.damaged(path) }
     }

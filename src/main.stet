@@ -21,6 +21,9 @@ import ./workflow { CopyDiffers, CopyIsOriginal, CopyUnreadable, FolderInUse, Jo
 claim never uses Launcher except [workflow.run]
 claim never uses programs except [Launcher]
 
+// Nor is anything put back, except by an undo.
+claim never uses restoring.put_back except [undo.run]
+
 // Apart from the script's runs, the lock, the stage, the backup and an undo, files are only read.
 claim never uses files except [
   files.read,
@@ -124,6 +127,11 @@ fn run(job: Job, backup_name: Text?) -> u8 {
 }
 
 fn run_undo(folder: Path, backup: Path) -> u8 {
+  claim (result == 0) == any undo.run returned outcome { outcome is :undone(_) }
+  claim (result == 1) == any undo.run returned outcome { outcome is :refused(_) }
+  claim (result == 2) == (undo.run failed _)
+  claim result <= 3
+
   outcome = undo.run(folder, backup) catch e {
     reason = match e {
       io.Error(cause) => "{cause}"
@@ -163,14 +171,29 @@ fn main() -> u8 {
       and job.limits.renames == (options.max_renames else 0)
       and job.limits.deletions == (options.max_deletions else 0)
       and job.rehearse_only == options.rehearse_only
+      and options.undo is none
       and job.backup == options.backup?.path()
   }
 
-  claim workflow.run.calls.size <= 1
-  claim if result == 1 or result == 2 { workflow.run_for_real never called }
+  // An undo is of the folder and the backup that were named, and never goes with a run.
+  claim before undo.run(folder, backup) {
+    last cli.read<Options> returned options
+      and folder == options.folder.path()
+      and backup == options.undo?.path()
+  }
+
+  claim workflow.run.calls.size + undo.run.calls.size <= 1
+  claim if result == 1 or result == 2 {
+    workflow.run_for_real never called and restoring.put_back never called
+  }
+
   claim if result == 3 { workflow.run_for_real called or restoring.put_back called }
   claim if result == 0 {
     workflow.run_for_real never called or workflow.run returned :matched
+  }
+
+  claim if result == 0 {
+    restoring.put_back never called or any undo.run returned outcome { outcome is :undone(_) }
   }
 
   options = cli.read<Options>("rehearse", reject_repeats: true) catch e { return cli.report(e) }

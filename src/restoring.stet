@@ -21,6 +21,11 @@ type Restorer { top: read io.Folder, saved: read Saved, now: read Snapshot }
 // `paths` has each folder before what's in it. Returns what went wrong, having done all that it
 // could, unless it was canceled.
 pub fn put_back(folder: Path, saved: Saved, now: Snapshot, paths: [Text]) -> List<io.Error> {
+  // Apart from its own drafts, it removes, replaces or mends only the paths that it's given.
+  claim before Restorer.remove(_, path) { paths.has(path) }
+  claim before Restorer.install(_, path) { paths.has(path) }
+  claim before Restorer.mend(_, _, path) { paths.has(path) }
+
   top = io.Folder.open_to_edit(folder) catch e { return [e] }
   restorer = Restorer { top, saved, now }
   var troubles = List<io.Error>()
@@ -62,6 +67,8 @@ fn try_each(
   edit troubles: List<io.Error>,
   work: fn(Str) fails io.Error | OwnerNotKept,
 ) -> List<Text> {
+  claim every path in result { paths.has(path) }
+
   var done = List<Text>()
   for path in paths {
     if not tasks.yield_now() { break }

@@ -1,6 +1,6 @@
 // What it takes to reverse a run.
-import ./changes { Changes }
-import ./snapshots { Entries, Entry, folders_above }
+import ./changes { Changes, describes }
+import ./snapshots { Entries, Entry, folders_above, is_below }
 
 // What was at a path before the run, and what the run left there. None means that nothing was.
 pub data Sides { before: Entry?, left: Entry? }
@@ -8,22 +8,42 @@ pub data Sides { before: Entry?, left: Entry? }
 // The paths that the run changed.
 pub type Reversal = Map<Text, Sides>
 
-pub fn of(changes: Changes, before: Entries, left: Entries) -> Reversal {
-  claim every path: Text {
-    result.get(path) == if changes.has(path) { some(sides_at(path, before, left)) } else { none }
+// Whether it has each changed path and no other, with the truth about each.
+pub spec fn reverses(reversal: Reversal, before: Entries, left: Entries) -> Bool {
+  every path: Text {
+    match reversal.get(path) {
+      some(sides) => sides.before == before.get(path)
+        and sides.left == left.get(path)
+        and not are_alike(sides.before, sides.left)
+      none => are_alike(before.get(path), left.get(path))
+    }
   }
-
-  var reversal = Reversal()
-  for path, _ in changes { reversal[path] = sides_at(path, before, left) }
-  reversal
 }
 
-fn sides_at(path: Str, before: Entries, left: Entries) -> Sides {
-  Sides { before: before.get(path), left: left.get(path) }
+pub fn of(changes: Changes, before: Entries, left: Entries) -> Reversal {
+  claim if describes(changes, before, left) { reverses(result, before, left) }
+
+  var reversal = Reversal()
+  for path, _ in changes {
+    invariant every key: Text {
+      reversal.get(key)
+        == if changes.has(key) and not _rest.has(key) {
+          some(Sides { before: before.get(key), left: left.get(key) })
+        } else {
+          none
+        }
+    }
+
+    reversal[path] = Sides { before: before.get(path), left: left.get(path) }
+  }
+
+  reversal
 }
 
 // Returns the paths that were edited, renamed or deleted, and the folders above them.
 pub fn paths_to_keep(reversal: Reversal) -> Set<Text> {
+  claim every path, sides in reversal { sides.before is none or result.has(path) }
+
   var kept = Set<Text>.of([""])
   for path, sides in reversal {
     if sides.before is none { continue }
@@ -71,28 +91,97 @@ pub fn Sides.is_part_way(self, now: Entry?) -> Bool {
     and mixed.attributes.all(found => before.attributes.has(found) or left.attributes.has(found))
 }
 
+// Whether the run changed this path, and something newer is there now.
+spec fn has_later_work(path: Text, reversal: Reversal, now: Entries, begun: Set<Text>) -> Bool {
+  reversal.get(path) is some(sides)
+    and not are_alike(sides.before, now.get(path))
+    and not are_alike(sides.left, now.get(path))
+    and not (begun.has(path) and sides.is_part_way(now.get(path)))
+}
+
+// Whether it isn't the run's, and is below a path that wasn't a folder before the run.
+spec fn would_go_with_its_folder(path: Text, reversal: Reversal, now: Entries) -> Bool {
+  now.has(path) and not reversal.has(path) and any above, sides in reversal {
+    is_below(path, above) and sides.before?.state.contents is not some(:folder)
+  }
+}
+
+// Whether something has to be put back below this path.
+spec fn is_needed(path: Text, reversal: Reversal, now: Entries) -> Bool {
+  any below, sides in reversal {
+    sides.before is not none
+      and not are_alike(sides.before, now.get(below))
+      and is_below(below, path)
+  }
+}
+
+spec fn is_missing_folder(path: Text, reversal: Reversal, now: Entries) -> Bool {
+  is_needed(path, reversal, now)
+    and not reversal.has(path)
+    and now.get(path)?.state.contents is not some(:folder)
+}
+
+pub spec fn is_in_the_way(path: Text, reversal: Reversal, now: Entries, begun: Set<Text>) -> Bool {
+  has_later_work(path, reversal, now, begun)
+    or would_go_with_its_folder(path, reversal, now)
+    or is_missing_folder(path, reversal, now)
+}
+
 // Returns the paths that stop an undo, in order. `begun` has those that an earlier undo was at work
 // on when it stopped.
 pub fn obstacles(reversal: Reversal, now: Entries, begun: Set<Text> = Set()) -> List<Text> {
-  pending = not_back(reversal, now)
-  edited = pending.filter(path => {
-    not is_unchanged(reversal[path].left, now.get(path))
-      and not (begun.has(path) and reversal[path].is_part_way(now.get(path)))
-  })
+  claim every path: Text {
+    result.has(path) == is_in_the_way(path, reversal, now, begun)
+  }
 
-  later = now.keys().filter(path => {
-    not reversal.has(path) and folders_above(path).any(above => has_to_go(above, reversal))
-  })
-
-  missing = pending
-    .filter(path => reversal[path].before is not none)
-    .flat_map(path => folders_above(path))
-    .filter(above => not reversal.has(above) and not is_folder(now.get(above)))
-
-  var paths = edited + later + missing
+  var paths = with_later_work(reversal, now, begun)
+    + in_folders_that_go(reversal, now)
+    + missing_folders(reversal, now)
   paths.sort()
   paths.dedup()
   paths
+}
+
+fn with_later_work(reversal: Reversal, now: Entries, begun: Set<Text>) -> List<Text> {
+  claim every path: Text {
+    result.has(path) == has_later_work(path, reversal, now, begun)
+  }
+
+  not_back(reversal, now).filter(path => {
+    not is_unchanged(reversal[path].left, now.get(path))
+      and not (begun.has(path) and reversal[path].is_part_way(now.get(path)))
+  })
+}
+
+fn in_folders_that_go(reversal: Reversal, now: Entries) -> List<Text> {
+  claim every path: Text {
+    result.has(path) == would_go_with_its_folder(path, reversal, now)
+  }
+
+  now.keys().filter(path => {
+    not reversal.has(path) and folders_above(path).any(above => has_to_go(above, reversal))
+  })
+}
+
+fn missing_folders(reversal: Reversal, now: Entries) -> List<Text> {
+  claim every path: Text { result.has(path) == is_missing_folder(path, reversal, now) }
+
+  needed_folders(reversal, now)
+    .keys()
+    .filter(path => not reversal.has(path) and not is_folder(now.get(path)))
+}
+
+fn needed_folders(reversal: Reversal, now: Entries) -> Set<Text> {
+  claim every path: Text { result.has(path) == is_needed(path, reversal, now) }
+
+  var needed = Set<Text>()
+  for path, sides in reversal {
+    if sides.before is not none and not is_unchanged(sides.before, now.get(path)) {
+      needed.extend(folders_above(path))
+    }
+  }
+
+  needed
 }
 
 // Whether an undo would have to remove a folder that's at this path.

@@ -54,10 +54,20 @@ pub fn path_of(folder_path: Str, name: Str) -> Text {
   if folder_path.is_empty() { name } else { "{folder_path}/{name}" }
 }
 
+pub spec fn is_below(path: Str, folder: Str) -> Bool {
+  path.starts_with(folder) and path.get(folder.size) == '/'
+}
+
 // Returns a and a/b for a/b/c. The top folder isn't listed.
 pub fn folders_above(path: Str) -> List<Text> {
+  claim every folder: Text { result.has(folder) == is_below(path, folder) }
+
   var folders = List<Text>()
   for at, byte in path.bytes {
+    invariant every folder: Text {
+      folders.has(folder) == (is_below(path, folder) and folder.size < at)
+    }
+
     if byte == '/' { folders.push(path[..at]) }
   }
 

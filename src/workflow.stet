@@ -102,6 +102,27 @@ pub fn run(job: Job) -> Outcome {
       and after rehearse returned _ { look_again returned _ }
   }
 
+  // If a backup was asked for, one of that starting state has been made and checked, and is kept.
+  claim before run_for_real(_, start, _, kept) {
+    if job.backup is some(place) {
+      last backups.make(place, job.folder, saved_state) returned _
+        and identical(saved_state, start.folder)
+        and kept is not none
+        and Backup.discard never called
+    } else {
+      backups.make never called
+    }
+  }
+
+  // Its place is checked before anything is rehearsed, and it's only left for a real run.
+  claim before rehearse(_, _) {
+    if job.backup is some(place) { backups.check_place(place, job.folder) returned _ }
+  }
+
+  claim if run_for_real never called {
+    after backups.make returned _ { Backup.discard called }
+  }
+
   // That look is at this job, and no print comes between it and the real run.
   claim before look_again(given) { identical(given, job) }
   claim before io.write_stdout(_) { look_again never called }
@@ -185,6 +206,7 @@ pub fn run(job: Job) -> Outcome {
   var objections = gate.objections_to_start(start, job.arguments, spellings, home)
   if not objections.is_empty() { return :refused(objections) }
 
+  prove dots.may_run(start.script.bytes, job.arguments)
   io.write_stdout(report.rehearsal_heading)
   var backup: Backup? = none
   rehearsed = {
@@ -221,6 +243,7 @@ pub fn run(job: Job) -> Outcome {
 
   if job.rehearse_only { return :only_rehearsed }
 
+  prove last scripts.load returned script and script.bytes == start.script.bytes
   run_for_real(job, start, rehearsed, backup)
 }
 
@@ -377,6 +400,14 @@ fn run_for_real(job: Job, start: Start, rehearsed: Changes, backup: Backup?) -> 
       and describes_last_run(real, start)
   }
 
+  // The backup learns of each path that this run changed, with what was there before and after.
+  claim before Backup.settle(_, reversal, _) {
+    last scan.snapshot(job.folder) returned left
+      and after launcher.run returned _ { scan.snapshot returned _ }
+      and reversals.reverses(reversal, start.folder.entries, left.entries)
+  }
+
+  claim if backup is not none and result is not :unchecked(_, _) { Backup.settle called }
   claim if result is :matched and job.limits.allows(rehearsed) { has_kept_to_limits(job, start) }
 
   // That's the outcome, unless the folder couldn't be read.
