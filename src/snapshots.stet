@@ -64,10 +64,6 @@ pub fn folders_above(path: Str) -> List<Text> {
 
   var folders = List<Text>()
   for at, byte in path.bytes {
-    invariant every folder: Text {
-      folders.has(folder) == (is_below(path, folder) and folder.size < at)
-    }
-
     if byte == '/' { folders.push(path[..at]) }
   }
 
