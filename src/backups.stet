@@ -85,6 +85,7 @@ pub fn make(given: Path, folder: Path, start: Snapshot) -> Backup {
 
   // Only the folder that this call has made is ever removed.
   claim before remove(removed) { file_details.make_folder(removed) returned _ }
+  claim if succeeds { file_details.make_folder(result.place) returned _ }
   claim if fails {
     after file_details.make_folder returned _ { remove called }
   }
@@ -156,7 +157,11 @@ fn Backup.trim(self, kept: Set<Text>, start: Entries) {
 }
 
 // Removes a backup that no real run followed.
-pub fn Backup.discard(self) { remove(@place) }
+pub fn Backup.discard(self) {
+  claim before remove(removed) { removed == @place }
+
+  remove(@place)
+}
 
 fn remove(place: Path) {
   tasks.uncanceled(forever, () => removing.remove_tree(place)) catch e {
