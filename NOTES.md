@@ -3,7 +3,7 @@
 ## Open questions
 Each of these has been tried, and does what it says today.
 
-1. **May an undo replace a folder, to take an extended attribute off it?** It doesn't. Stet has no call that removes an attribute, other than an access list, and replacing the folder would move all that's in it, which rule 16 forbids. So if a run added one to a folder that was already there, the undo puts back the rest, names that folder and the attribute, and exits with 3. After `setfattr -x`, a second undo says OK. Files aren't affected.
+1. **Should a yes that's typed at a terminal before the question count?** It does, as one that's waiting in a pipe has to. So a `y` and Enter during a slow rehearsal answer the question as soon as it's printed.
 
 ## Rules that must always hold
 1. The real run never starts if the rehearsal failed.
@@ -22,6 +22,8 @@ Each of these has been tried, and does what it says today.
 14. With `--backup`, the real run never starts without a whole, checked backup of its starting state.
 15. After an undo that says OK, every path that the real run changed is as it was before that run.
 16. An undo never changes any other path, inside the folder or outside it, and never loses what was written after the real run.
+17. With `--ask`, the real run never starts without a yes, read after the rehearsal's changes were listed.
+18. Without `--ask`, nothing is asked, and standard input isn't read.
 
 ## Other rules
 - An edit is a new kind, contents, link target, mode, owner, access list or extended attribute, or a new modification time for anything but a folder. SELinux labels are ignored.
@@ -46,19 +48,22 @@ Each of these has been tried, and does what it says today.
 - For a path from the home folder, the script's line gives the absolute path, and an argument's line gives the argument as it was typed. Slashes may come first, as in `file://$HOME/books`, but a name may not, as in `logs/~/books`. A tilde that comes soon after an `s~` may be a delimiter, as in `sed 's~^~/srv/books/~'`, so the path after it also counts by itself.
 - A word that asks for access or change times counts even in a comment, but only as a whole word of ASCII letters, digits, underscores and dashes. The folder isn't read then, so no other reason for the refusal is given. Each word gets one line, in order of first appearance, with the script before the arguments. One that asks for both, such as `-newerac`, gets the line on access times.
 - A run fails if it exits with a code other than 0, is killed, asks at the terminal, or leaves a process running for 2 seconds after it ends. That process is killed. There's no time limit.
-- The folder is locked with flock throughout, and a second run on it stops with exit code 2. A run on a folder above or below it isn't kept out.
+- The folder is locked with flock throughout, even while `--ask` waits, and a second run on it stops with exit code 2. A run on a folder above or below it isn't kept out.
 - SIGINT, SIGTERM or SIGHUP stops the script, which gets 10 seconds to clean up. The copy is removed, what a real run had done is reported, and the program ends by that signal. A second Ctrl-C, or another signal that ends the program, leaves the copy behind.
 - A copy that can't be removed is named on standard error, and the job goes on.
 - If a failure or a signal ends the job during or after the rehearsal, the paths that have changed in the original are listed on standard error, before the reason.
 - The report and the script's own output share standard output. If the rehearsal's report can't be written, the real run isn't started.
 - A path in the report is quoted if it has a space, a quote or a backslash, and what can't be printed is shown as `\xhh`.
+- With `--ask`, the original is looked at before the question as well as after the answer. If it has already changed, the rehearsal is refused and nothing is asked. If it changes during the wait, that's a refusal whatever the answer, and its paths follow any `! the answer was not yes`.
+- Only a line feed or the end of the input ends the answer, which may be of any length. What follows it is left unread. A byte-order mark, a form feed or any other blank than a space, a tab or a carriage return makes it not a yes.
 - A link at the backup's DIR counts as being there, even if it dangles. DIR is checked with `--rehearse-only` too, and before any reason for a refusal is looked for.
-- The backup is made after the rehearsal has passed, and before the last look. If it fails and the original has changed, that's a refusal, with exit code 1.
+- The backup is made after the rehearsal has passed and any question has had its yes, and before the last look. If it fails and the original has changed, that's a refusal, with exit code 1.
 - If the real run's changes can't be written to the backup, it keeps everything and can't be undone. That, or a failure to trim it, is told on standard error, and the exit code is still the run's.
 - A backup is damaged if its record is, or if a path that the run edited, renamed or deleted is missing from DIR/before, or is a file or link that has been edited there. That holds even if the path is already back. Anything else in DIR is ignored.
 - For an undo, a path is as it was, or as the run left it, if the difference wouldn't be an edit. So a file that was only touched since the run is in the way.
 - An undo lists every later path below a folder that would have to go, and every missing folder above a path that isn't back, not just the top one.
 - A folder that an undo makes again gets its old modification time. One that stayed doesn't.
+- An undo never replaces a folder to take an extended attribute off it. It puts back the rest, names the folder and the attribute, and exits with 3. After `setfattr -x`, a second undo says OK.
 - An undo makes each file, link or folder under a name that begins with `.rehearse-`, beside its place, and then renames it. If it's killed, the next undo of that backup removes those.
 - A folder that stayed gets its owner, attributes and mode back in several steps, with such a name beside it meanwhile. While that name is there, a mix of what the folder had and what the run left isn't in a second undo's way.
 - An undo looks at each path again just before it replaces or removes it. If it has changed meanwhile, it's left, and isn't back.
