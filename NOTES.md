@@ -32,7 +32,7 @@ Each of these has been tried, and does what it says today.
 - Folders and links count toward the limits as files do. Moving a folder is one rename for it and one for each path in it.
 - Both ends of a rename have to be in the scope. Only `--scope .` covers the folder's own mode and owner.
 - What's below a matched folder is in the scope even if that folder was a file before the run, or is one after it. `logs/**/` matches the folders below logs, and not logs itself. A slash can't end an alternative in braces, so write `{a,b}/`.
-- A scope pattern can't be absolute, have `..` in it or begin with `!`. An option other than `--scope` can't be given twice.
+- A scope pattern can't be absolute, have `..` in it or begin with `!`. An option that takes a value, other than `--scope`, can't be given twice.
 - Two runs are compared without their modification times.
 - A link leads outside if it's absolute, even to a place in the folder, or if it climbs out and back in. So does a hard link whose file has a name elsewhere. A link that dangles inside the folder is fine.
 - A loop of links, a pipe, a socket and a device are refused too. All of these are looked for before the rehearsal and after it, and one that the real run leaves is a surprise.

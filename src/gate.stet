@@ -36,6 +36,7 @@ pub type Objection =
   | stray(path: Text)
   | folder_changed(path: Text)
   | script_changed
+  | not_yes
 
 pub spec fn names_folder(script: [u8], arguments: [Text], spellings: [Text], home: Text?) -> Bool {
   any spelling in spellings {

@@ -48,6 +48,7 @@ data Options {
   max_renames: Limit?,    // how many paths may be renamed (0 by default)
   max_deletions: Limit?,  // how many paths may be deleted (0 by default)
   rehearse_only: Bool,    // judge the rehearsal, and never start the real run
+  ask: Bool,              // wait for a yes on standard input before the real run
   backup: cli.File?,      // save the starting state in the new folder DIR before the real run
   // take back the real run whose backup is in DIR; takes no SCRIPT or other option
   undo: cli.File?,
@@ -67,6 +68,7 @@ fn Options.has_any_for_a_run(self) -> Bool {
     or not @scope.is_empty()
     or [@max_additions, @max_edits, @max_renames, @max_deletions].any(limit => limit is not none)
     or @rehearse_only
+    or @ask
     or @backup is not none
 }
 
@@ -206,6 +208,10 @@ fn main() -> u8 {
     return until_signal(() => run_undo(folder, backup.path()))
   }
 
+  if options.ask and options.rehearse_only {
+    return cli.report(cli.invalid("rehearse", "--ask can't go with --rehearse-only"))
+  }
+
   script = options.script else return cli.report(
     cli.invalid(
       "rehearse",
@@ -230,6 +236,7 @@ fn main() -> u8 {
       deletions: options.max_deletions else 0,
     },
     rehearse_only: options.rehearse_only,
+    ask: options.ask,
     backup: options.backup?.path(),
   }
 

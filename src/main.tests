@@ -18,6 +18,8 @@ test "a mistake in the command line exits with 2" with scenarios {
       ("data --undo=saved --max-edits 0", "no script and no other option"),
       ("data --undo saved --scope .", "no script and no other option"),
       ("data --undo saved --rehearse-only", "no script and no other option"),
+      ("data --undo saved --ask", "no script and no other option"),
+      ("data plain.sh --ask --rehearse-only", "--ask can't go with --rehearse-only"),
       ("data --backup other --undo saved", "no script and no other option"),
       ("data --undo saved --undo saved", "twice"),
       ("--undo saved", "too few"),
@@ -29,6 +31,7 @@ test "a mistake in the command line exits with 2" with scenarios {
     }
 
     expect run_command("--help").stdout.contains("--max-deletions")
+    expect run_command("--help").stdout.contains("--ask")
   })
 }
 

@@ -134,6 +134,7 @@ pub fn of_objection(objection: Objection) -> Text {
     :stray(path) => "the script would change {of_path(path)}, which is outside the folder"
     :folder_changed(path) => "{of_path(path)} has changed in the original since the rehearsal began"
     :script_changed => "the script has changed since the rehearsal began"
+    :not_yes => "the answer was not yes"
   }
 }
 

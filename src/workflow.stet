@@ -12,6 +12,7 @@ import ./gate { Objection, Present, Rehearsal, Run, Start }
 import ./hazards
 import ./launcher { Ending, Launcher }
 import ./limits { Limits }
+import ./question
 import ./report
 import ./reversals
 import ./scan
@@ -26,6 +27,7 @@ pub data Job {
   arguments: List<Text> = [],
   limits: Limits,
   rehearse_only: Bool = false,
+  ask: Bool = false,
   backup: Path? = none,
 }
 
@@ -214,6 +216,13 @@ pub fn run(job: Job) -> Outcome {
 
     io.write_stdout(report.of_changes("rehearsal", rehearsal.run.changes))
     objections = gate.objections_to_rehearsal(rehearsal, job.limits)
+    if objections.is_empty() and job.ask {
+      // If the rehearsal has reached the original, that news can't wait for an answer.
+      objections = gate.objections_to_present(start, look_again(job))
+      if not objections.is_empty() { return :refused(objections) }
+      if not question.ask() { objections.push(:not_yes) }
+    }
+
     var backup_failure: NoBackup? = none
     if objections.is_empty() and not job.rehearse_only {
       io.write_stdout(report.real_run_heading)
