@@ -9,6 +9,7 @@ import ./backups { NoBackup, Unusable }
 import ./copying { OwnerNotKept }
 import ./launcher { Launcher, Processes }
 import ./limits { Limit, Limits }
+import ./question
 import ./report
 import ./restoring
 import ./scopes { Scope }
@@ -23,6 +24,9 @@ claim never uses programs except [Launcher]
 
 // Nor is anything put back, except by an undo.
 claim never uses restoring.put_back except [undo.run]
+
+// Standard input is only read for the answer to --ask.
+claim never uses Stdin except [question.ask]
 
 // Apart from the script's runs, the lock, the stage, the backup and an undo, files are only read.
 claim never uses files except [
@@ -173,6 +177,8 @@ fn main() -> u8 {
       and job.limits.renames == (options.max_renames else 0)
       and job.limits.deletions == (options.max_deletions else 0)
       and job.rehearse_only == options.rehearse_only
+      and job.ask == options.ask
+      and not (job.ask and job.rehearse_only)
       and options.undo is none
       and job.backup == options.backup?.path()
   }

@@ -52,6 +52,8 @@ spec fn is_cleared(job: Job) -> Bool {
     and gate.is_unchanged(start, present)
 }
 
+spec fn has_consent(job: Job) -> Bool { not job.ask or last question.ask returned true }
+
 pub fn run(job: Job) -> Outcome {
   // The starting state is a reading of this job's folder and script, made under the folder's lock.
   claim before rehearse(given, start) {
@@ -125,9 +127,32 @@ pub fn run(job: Job) -> Outcome {
     after backups.make returned _ { Backup.discard called }
   }
 
-  // That look is at this job, and no print comes between it and the real run.
+  // The question is only asked if the job says so, once, about a rehearsal that's cleared and whose
+  // changes have been listed.
+  claim before question.ask {
+    job.ask
+      and question.ask never called
+      and is_cleared(job)
+      and last rehearse returned rehearsal
+      and last report.of_changes(_, listed) returned text
+      and identical(listed, rehearsal.run.changes)
+      and io.write_stdout(text.bytes) returned _
+  }
+
+  // Without its yes there's no backup and no real run. Nor does a yes cover a change during the
+  // wait.
+  claim before backups.make(_, _, _) { has_consent(job) }
+  claim before run_for_real(_, _, _, _) {
+    has_consent(job) and after question.ask returned _ { look_again returned _ }
+  }
+
+  // The last look is at this job, and no print comes between it and the real run.
   claim before look_again(given) { identical(given, job) }
-  claim before io.write_stdout(_) { look_again never called }
+  claim before io.write_stdout(_) { job.ask or look_again never called }
+  claim before run_for_real(_, _, _, _) {
+    io.write_stdout never failed and after io.write_stdout returned _ { look_again returned _ }
+  }
+
   claim before run_for_real(_, _, _, _) { io.print_error never called }
   claim never uses Stdout except [io.write_stdout, Launcher]
 
@@ -178,9 +203,9 @@ pub fn run(job: Job) -> Outcome {
   // A rehearsal alone is only told OK if the real run could have followed it.
   claim if succeeds and result is :only_rehearsed { job.rehearse_only and is_cleared(job) }
 
-  // A refusal has a reason, and a job that's cleared isn't turned away.
+  // A refusal has a reason, and a job that's cleared is only turned away by the user's answer.
   claim if succeeds and result is :refused(reasons) {
-    not reasons.is_empty() and not is_cleared(job)
+    not reasons.is_empty() and (not is_cleared(job) or last question.ask returned false)
   }
 
   // Any other outcome is the real run's own.
@@ -212,7 +237,10 @@ pub fn run(job: Job) -> Outcome {
   io.write_stdout(report.rehearsal_heading)
   var backup: Backup? = none
   rehearsed = {
-    rehearsal = rehearse(job, start) catch CopyRefused(found) { return :refused(found.objections) }
+    rehearsal = rehearse(job, start) catch CopyRefused(found) {
+      prove launcher.run never called
+      return :refused(found.objections)
+    }
 
     io.write_stdout(report.of_changes("rehearsal", rehearsal.run.changes))
     objections = gate.objections_to_rehearsal(rehearsal, job.limits)
@@ -297,7 +325,10 @@ spec fn has_kept_to_limits(job: Job, start: Start) -> Bool {
 }
 
 fn rehearse(job: Job, start: Start) -> Rehearsal {
-  claim if fails CopyRefused { objections } { not objections.is_empty() }
+  claim if fails CopyRefused { objections } {
+    not objections.is_empty() and launcher.run never called
+  }
+
   claim if succeeds {
     last rehearse_on returned rehearsal and identical(result, rehearsal)
   }
