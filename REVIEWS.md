@@ -57,3 +57,62 @@ I saw each of these. All but the last are gaps that README.md or NOTES.md names.
 - **Some changes pass with no scope or limit,** such as `chattr +i ledger`, and a hard link that replaces an identical file.
 - **An undo says OK but leaves hard links apart,** if the run deleted one of a file's two names, or ran `sed -i` on it. Later writes to one no longer reach the other.
 - **A sparse file is copied in full.** One of 2 GB that took no room took 2 GB in the copy, in the backup, and in the folder after an undo of its rename. A large disk image could fill any of those disks.
+
+## 2027-01-07, a second look, at e3fef69
+The code is as it was for the review above, so its bugs stand. I tried the built program where that one didn't:
+- File permissions, as root with no capabilities, which binds it to modes as an owner is: read-only files and folders, folders that can't be listed, and odd umasks.
+- A failure of each disk call in turn, injected by `strace`: 2,057 in a run with `--backup`, and 1,102 as a full disk in an undo. Also `kill -9` at each of an undo's 81 writes. No contents were lost, exit code 1 or 2 always meant that nothing had changed, and a second undo always said OK.
+- 800 runs with a signal at a random moment, `timeout`, and Ctrl-C, Ctrl-Z and a hang-up at a real terminal during the real run.
+- Odd names in the paths of FOLDER, SCRIPT, DIR and TMPDIR, `link/..` in the first and third, paths of 6,000 bytes, TMPDIR and DIR on tmpfs, and a run that moves or removes the user's working folder.
+- The script's environment and odd arguments, an option whose value is missing, a script that takes 10 minutes, and a reader of the report that stalls for 6.
+- 30,000 arguments, which took 3 seconds. With a `--scope` for each, they took 46.
+
+I didn't try another user, a mount, or a disk that was really full.
+
+### Bugs, worst first
+Each begins with the same books and tidy.sh as above.
+
+**8. A rehearsal deletes from the original through an absolute path that the script spells out.**
+- Input: `rehearse books tidy.sh --rehearse-only`, with any of these as the script:
+  - `printf 'logs/jan.tmp\n/full/path/books/ledger\n' | xargs rm`
+  - `echo X/ledger | sed 's/X/\/full\/path\/cur/' | xargs rm`, where cur is a link to books
+  - `rm /full/path/\` on one line, and `books/ledger` on the next
+- Right: it's refused beforehand, and books is left alone. README.md promises that for a spelled-out path, "even if the path goes through a link", and NOTES.md says that backslashes don't hide one. It's what happens if printf's two paths change places, or if sed has books in place of cur.
+- Seen: each was rehearsed, and deleted the original ledger. It was refused afterward, with the ledger listed, at a point where there's never a backup.
+
+**9. After Ctrl-C, a script's cleanup for Ctrl-C doesn't run.**
+- Input: `trap 'mv busy ledger; exit 1' INT; mv ledger busy; sleep 3; mv busy ledger`. Run `rehearse books tidy.sh` at a terminal, and press Ctrl-C during the real run's sleep.
+- Right: the ledger is moved back, as it is when the script is run directly. NOTES.md says that after SIGINT the script "gets 10 seconds to clean up". Neither it nor README.md says that the script has to catch another signal for that.
+- Seen: the script ended at once, and books was left with busy and no ledger, which was reported as a surprise. A Python script that moves it back in a `finally` did the same. A trap on TERM does run.
+
+**10. After Ctrl-Z, the real run goes on deleting while the shell says that it's stopped.**
+- Input: `sleep 2; rm ledger`, with `--scope . --max-deletions 1`, at a terminal. Press Ctrl-Z during the real run's sleep.
+- Right: the ledger stays until `fg`, as with any stopped job. Someone who pauses a run to think again relies on that, and neither README.md nor NOTES.md warns them.
+- Seen: bash said `Stopped`, and `ls` showed the ledger. Three seconds later it was gone, and `jobs` still said `Stopped`.
+
+**11. An undo that takes two tries says OK, but leaves hard links apart and folders with the wrong time.**
+- Input: put 5,000 files in books/a, then `cp -al books/a books/b` and `touch -d 2020-01-01 books/a books/b`. Run `rm -r a b` with `--scope . --max-deletions 10002 --backup kept`. Undo it, send SIGTERM as soon as books/a/1 is back, and undo it again.
+- Right: what one undo gives, where every file has both its names. README.md says that a second undo "finishes the job", and its two exceptions aren't these. NOTES.md says that a folder that's made again gets its old modification time.
+- Seen: OK, with 72 of the pairs now separate files, so a write to one no longer reaches the other. Both folders had today's date. The same can follow `kill -9` or a full disk.
+- For the time alone, with no race: add a 3 MB logs/big, run `rm -r logs` with a backup, and undo it under `ulimit -f 1000` and then without.
+
+**12. An owner who isn't root can't rehearse a folder with a read-only file that has both an access list and an attribute.**
+- Input: give the ledger the attribute `user.sum` and an access list that names one more user, and then `chmod a-w` it. Rehearse `rm logs/jan.tmp` with `--scope . --max-deletions 1 --rehearse-only`, as its owner. I stood in for one with `setpriv --bounding-set=-all --inh-caps=-all`.
+- Right: OK, as it is before the chmod, or without the access list. README.md only asks that it's run as the files' owner, and Python's `shutil.copy2` keeps both with the same rights.
+- Seen: exit code 2, and `"ledger (copying its attribute user.sum)": access is denied`.
+
+**13. An attribute whose name isn't UTF-8 stops every run, for a reason that isn't true.**
+- Input: give the ledger an attribute named `user.caf` and the byte E9, and rehearse `true`.
+- Right: OK, as it is for a file with such a name. At the least, the message should name the attribute.
+- Seen: exit code 2, and `"books/ledger": it isn't UTF-8 text`. The ledger is plain ASCII.
+
+### For the owner to decide
+I saw each of these.
+- **`~` or `$HOME` with no slash after it isn't caught.** With the folder as HOME, `find ~ -name '*.tmp' -delete` and `cd "$HOME" && rm ledger` deleted from the original under `--rehearse-only`. README.md only promises the forms with a slash, but its list of what isn't followed doesn't have these.
+- **A git worktree leads outside, though it has no link.** In one, `git add a; git commit -m tidy` under `--rehearse-only` made a commit on the real branch. The report said `The rehearsal changed nothing.` and OK.
+- **An undo can bring back a file that has since moved on.** A run moved logs/jan.log to archive, and it was gzipped there later. The undo wasn't refused, and left both logs/jan.log and archive/jan.log.gz. A payment file could be handled twice that way. Should a rename whose new path is gone be in the way?
+- **A backup belongs to a path, and not to a folder.** After `mv books books.2026` and a new books/logs, the undo put a deleted file into the new books and said OK. It refused books.2026.
+- **The copy's own path and birth times can hide changes from the rehearsal,** and README.md's list of what a copy can't keep has neither. With every limit at 0, `find "$PWD" -name '*.log' ! -path '*/tmp/*' -delete` rehearsed as no change, and then deleted a file. So did a script that goes by `stat -c %W`. Both exit with 3.
+- **A script that locks its own folder can't run.** `flock . rm logs/jan.tmp` waits with no message until it's interrupted. `exec 8<.; flock -n 8 || exit 0` skips its work in both runs, and is told OK.
+- **Runs on a folder and on one inside it go ahead together,** as NOTES.md warns. Two that each added a line to logs/jan.log both started for real, and both exited with 3.
+- **A script can spoil the report.** Under `rehearse … > report 2>&1`, an `echo tidying > /dev/stderr` wiped the list of changes from the file, which is the only list that a run with an OK prints. And after `printf done`, the verdict's line begins `doneOK.`
