@@ -1,6 +1,7 @@
 import system { FileTime }
 import ./samples { entry, file, tree }
 import ./scopes { Scope }
+import ./scripts { Details }
 import ./snapshots { FileId }
 
 fn stamp(inode: Int) -> Stamp {
@@ -8,13 +9,17 @@ fn stamp(inode: Int) -> Stamp {
 }
 
 fn start_with(script: Str) -> Start {
+  details = Details { mode: 0o755, user: 1, group: 1, modified: FileTime.from_seconds(0) }
   Start {
     folder: Snapshot { entries: tree([("a", file("a"))]), stamps: Map.of_pairs([("a", stamp(1))]) },
     script: Script {
       location: "/bin/tidy",
       location_stamp: stamp(2),
+      location_details: details,
       target: "/bin/tidy",
       target_stamp: stamp(2),
+      target_details: details,
+      access_list: none,
       bytes: copy script.bytes,
     },
   }

@@ -1,16 +1,25 @@
 // The maintenance script, as it was at one moment.
 import file_details
 import io
-import system
+import system { FileTime }
+import unix { Metadata }
 import ./scan
 import ./snapshots { Stamp, name_of }
+
+pub const access_list_name = "system.posix_acl_access"
+
+// What a script can find out about its own file, or about the link that it was named by.
+pub data Details { mode: Int, user: Int, group: Int, modified: FileTime }
 
 // `location` and `target` are absolute, and differ only if the script was named by a link.
 pub data Script {
   location: Text,  // What's started. It ends in the name that the user gave.
   location_stamp: Stamp,
+  location_details: Details,
   target: Text,  // The file that it leads to, with all links resolved.
   target_stamp: Stamp,
+  target_details: Details,
+  access_list: List<u8>?,
   bytes: List<u8>,
 }
 
@@ -22,13 +31,35 @@ pub fn load(path: Path) -> Script {
     fail io.Error { path: "{path.display()} (it has to be executable)", reason }
   }
 
-  target_stamp = scan.stamp_of(file_details.metadata_of(file))
+  opened = file_details.metadata_of(file)
+  access_list = access_list_of(file)
   (location, target) = (location_of(path), io.real_path(path))
   bytes = file.read_all()
 
   // This comes last, so that it shows a link that was pointed elsewhere during the read.
   named = file_details.metadata(path, follow: false) else fail io.error(path, :missing)
-  Script { location, location_stamp: scan.stamp_of(named), target, target_stamp, bytes }
+  Script {
+    location,
+    location_stamp: scan.stamp_of(named),
+    location_details: details_of(named),
+    target,
+    target_stamp: scan.stamp_of(opened),
+    target_details: details_of(opened),
+    access_list,
+    bytes,
+  }
+}
+
+fn details_of(found: Metadata) -> Details {
+  Details { mode: found.mode, user: found.user, group: found.group, modified: found.modified }
+}
+
+fn access_list_of(file: io.File) -> List<u8>? {
+  match FileInfo.get_attribute(file.handle, access_list_name) {
+    :ok(value) => value
+    :failed(:missing | :unsupported) => none
+    :failed(reason) => fail file.error(reason)
+  }
 }
 
 // Resolves every link in the path but its last name, since a program may go by that.

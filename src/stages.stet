@@ -11,7 +11,7 @@ import ./copying
 import ./differences
 import ./removing
 import ./scan
-import ./scripts { Script }
+import ./scripts { Details, Script }
 import ./snapshots { Snapshot, Stamp, name_of }
 
 // What shows that a path beside the copy has changed. Any change moves the stamp, unless it comes
@@ -28,6 +28,8 @@ pub type Stage {
   claim identical(some(@folder), @root.inside(@below_root))
 
 pub data TempFolderInside {}
+
+const owner_read_and_run = 0o500
 
 // A stage that was inside the folder would be a change to it, and a part of its own copy.
 pub fn check_apart_from(original: Path) {
@@ -75,20 +77,28 @@ fn set_up(root: Path, original: Path, snapshot: Snapshot, script: Script) -> Sta
 
   // What's in the folder has been copied with it.
   if not script.target.starts_with("/{below_root}/") {
-    parent = make_parent(root, script.target)
-    parent.save_new(name_of(script.target), script.bytes, mode: 0o700, durable: false)
+    copy_script(make_parent(root, script.target), script)
   }
 
   // This link is absolute, so that its text leads to the stage from any working folder.
   real_root = io.real_path(root)
   if script.location != script.target and not script.location.starts_with("/{below_root}/") {
-    parent = make_parent(root, script.location)
-    copying.make_link(parent, name_of(script.location), "{real_root}{script.target}")
+    (parent, name) = (make_parent(root, script.location), name_of(script.location))
+    copying.make_link(parent, name, "{real_root}{script.target}")
+    _ = try_to_keep_owner(parent, name, script.location_details)
   }
 
-  // With old times, even a change in this tick of the clock shows.
+  // With old times, even a change in this tick of the clock shows. The script may go by its own.
   for path, _ in surroundings_of(top, below_root) {
-    file_details.set_metadata(top, path, modified: FileTime.from_seconds(0))
+    modified = if "/{path}" == script.target {
+      script.target_details.modified
+    } else if "/{path}" == script.location {
+      script.location_details.modified
+    } else {
+      FileTime.from_seconds(0)
+    }
+
+    file_details.set_metadata(top, path, modified: modified)
   }
 
   Stage {
@@ -98,6 +108,39 @@ fn set_up(root: Path, original: Path, snapshot: Snapshot, script: Script) -> Sta
     surroundings: surroundings_of(top, below_root),
     below_root,
   }
+}
+
+// Unlike the folder's copy, this one does without an owner or an access list that it can't have,
+// since anyone may run someone else's script. The mode comes last, as either of those changes it.
+fn copy_script(parent: io.Folder, script: Script) {
+  name = name_of(script.target)
+  parent.save_new(name, script.bytes, mode: 0o700, durable: false)
+  if script.access_list is some(list) {
+    file = parent.open_to_write(name)
+    if FileControl.set_attribute(file.handle, scripts.access_list_name, list) is :failed(reason) {
+      if reason is not :unsupported | :invalid { fail file.error(reason) }
+    }
+
+    file.close()
+  }
+
+  // If the copy has become ours, its owner's permissions are the ones that have to let it run.
+  details = script.target_details
+  is_ours = not try_to_keep_owner(parent, name, details)
+  mode = if is_ours { details.mode | owner_read_and_run } else { details.mode }
+  file_details.set_metadata(parent, name, mode: mode)
+}
+
+// Sets the group and the user, as far as that's allowed. Returns whether the user was set.
+fn try_to_keep_owner(parent: io.Folder, name: Str, details: Details) -> Bool {
+  _ = is_allowed(() => file_details.set_metadata(parent, name, group: details.group))
+  is_allowed(() => file_details.set_metadata(parent, name, user: details.user))
+}
+
+// An ID that a container doesn't know is invalid there.
+fn is_allowed(set_id: fn() fails io.Error) -> Bool {
+  set_id() catch io.Error { reason: :denied | :invalid, .. } { return false }
+  true
 }
 
 // Makes the folder on the stage that's to hold the copy of an absolute path.
