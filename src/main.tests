@@ -1,6 +1,7 @@
 // These tests run the real main on a simulated machine. The scripts in test/ use real processes.
+import file_details
 import sim
-import server/scenarios { CommandResult, run_command, write_file }
+import server/scenarios { CommandResult, read_file, run_command, start_command, write_file }
 
 fn with_tool(scene: fn()) {
   scenarios.run(main, autostart: false, files: [("data/a", "a"), ("plain.sh", "")], scene)
@@ -135,4 +136,88 @@ test "a larger folder gives the script no more time to change unseen" with scena
       expect unguarded_moments(1) == unguarded_moments(3)
     },
   )
+}
+
+// Stands in for a script that only changes anything in the real run, which takes a second.
+fn tidy_for_real(program: Str) -> u8 {
+  if program != "/here/job" { return 0 }
+  {
+    data = io.Folder.open_to_edit("/here/data")
+    data.save("edited", "by the script")
+    data.make_folders("made")
+    data.save("made/added", "by the script")
+    data.remove("deleted")
+  } catch e {
+    return io.report(1, "{e}")
+  }
+
+  _ = tasks.sleep(1s)
+  0
+}
+
+// Ways for another program to put the word "late" in the folder. `path` is where it ends up.
+table LateWork   | path: Str {
+  to_untouched   | "logs/same"
+  to_edited      | "edited"
+  to_added       | "made/added"
+  to_deleted     | "deleted"
+  to_new         | "logs/new"
+  to_new_in_made | "made/new"
+  with_old_date  | "edited"
+  moved_file     | "logs/same"
+  moved_folder   | "made/inbox/deep/mail"
+  swapped_folder | "logs/same"
+}
+
+fn LateWork.carry_out(self) {
+  path = system.any_path("data/{@path}")
+  match self {
+    :with_old_date => {
+      was = file_details.metadata(path, follow: false) else panic("the script has edited it")
+      io.open_to_write(path).write_at(0, "late")
+      file_details.set_times(path, was.modified, was.accessed)
+    }
+    :moved_file => io.rename("spare/same", path)
+    :moved_folder => io.rename("inbox", "data/made/inbox")
+    :swapped_folder => {
+      io.rename("data/logs", "old logs")
+      io.rename("spare", "data/logs")
+    }
+    else => io.open_to_write(path).write_at(0, "late")
+  }
+}
+
+const most_operations_after_run = 120
+
+test "whatever is written after the script has ended, and whenever, an undo doesn't lose it"
+    with scenarios {
+  set_time_limit(240s)
+  files = ["job", "data/edited", "data/deleted", "data/logs/same"].map(path => (path, "old".bytes))
+    + ["spare/same", "inbox/deep/mail"].map(path => (path, "late".bytes))
+  scenarios.run(main, autostart: false, files: files, other_programs: tidy_for_real, () => {
+    scenarios.main_host().edit_disk(disk => { disk.fixed_mode = 0o755 })
+    running = start_command("data job --backup kept")
+    expect scenarios.becomes_true(1s, () => read_file("data/deleted") is none)
+    _ = tasks.sleep(500ms)
+
+    (work, operation) = (each(LateWork.all), each(1..=most_operations_after_run))
+    (_, done) = sim.pause_at_file_operation(
+      operation,
+      1m,
+      () => running.wait_for_exit(1h),
+      _ => {
+        _ = tasks.sleep(1s)
+        work.carry_out() catch e { panic("{e}") }
+      },
+    )
+
+    if operation == most_operations_after_run { expect done is none }
+    undo = run_command("data --undo kept")
+    if done is none {
+      expect undo.exit_code == 0 and read_file("data/deleted") == "old"
+    } else {
+      expect read_file("data/{work.path}") is some(text) and text.starts_with("late")
+      expect undo.exit_code == 0 or undo.stdout.contains("! {work.path} has changed")
+    }
+  })
 }
