@@ -21,7 +21,7 @@ Each of these has been tried, and does what it says today.
 13. A scope pattern that ends in a slash never allows a change to a file or link that isn't below a folder that it matches.
 14. With `--backup`, the real run never starts without a whole, checked backup of its starting state.
 15. After an undo that says OK, every path that the real run changed is as it was before that run.
-16. An undo never changes any other path, inside the folder or outside it, and never loses what was written after the real run.
+16. An undo never changes any other path, inside the folder or outside it, and never loses what was written after the real run's script ended, within the limits that README.md gives.
 17. With `--ask`, the real run never starts without a yes, read after the rehearsal's changes were listed.
 18. Without `--ask`, nothing is asked, and standard input isn't read.
 

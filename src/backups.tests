@@ -1,6 +1,6 @@
 import clock { FakeRandom }
 import system { FakeDisk, FakeLog }
-import ./changes { classify }
+import ./sample_runs { reversal_since }
 
 fn sample_disk() -> FakeDisk {
   var disk = FakeDisk.new()
@@ -15,8 +15,7 @@ fn back_up_a_run() -> Reversal {
   start = scan.snapshot("data")
   backup = make("saved", "data", start)
   io.remove_tree("data/logs")
-  left = scan.snapshot("data").entries
-  reversal = reversals.of(classify(start.entries, left), start.entries, left)
+  reversal = reversal_since(start)
   backup.settle(reversal, start.entries)
   reversal
 }

@@ -1,9 +1,11 @@
 // What it takes to reverse a run.
 import ./changes { Changes, describes }
+import ./late_work { Timeline }
 import ./snapshots { Entries, Entry, folders_above, is_below }
 
 // What was at a path before the run, and what the run left there. None means that nothing was.
-pub data Sides { before: Entry?, left: Entry? }
+// With `is_late`, what's in `left` came after the script had ended, and so isn't the run's to undo.
+pub data Sides { before: Entry?, left: Entry?, is_late: Bool = false }
 
 // The paths that the run changed.
 pub type Reversal = Map<Text, Sides>
@@ -20,24 +22,29 @@ pub spec fn reverses(reversal: Reversal, before: Entries, left: Entries) -> Bool
   }
 }
 
-pub fn of(changes: Changes, before: Entries, left: Entries) -> Reversal {
+pub fn of(changes: Changes, before: Entries, left: Entries, timeline: Timeline) -> Reversal {
   claim if describes(changes, before, left) { reverses(result, before, left) }
+  claim every path, sides in result { sides.is_late == timeline.is_late(path, left) }
 
   var reversal = Reversal()
   for path, _ in changes {
     invariant every key: Text {
       reversal.get(key)
         == if changes.has(key) and not _rest.has(key) {
-          some(Sides { before: before.get(key), left: left.get(key) })
+          some(sides_of(key, before, left, timeline))
         } else {
           none
         }
     }
 
-    reversal[path] = Sides { before: before.get(path), left: left.get(path) }
+    reversal[path] = sides_of(path, before, left, timeline)
   }
 
   reversal
+}
+
+fn sides_of(path: Str, before: Entries, left: Entries, timeline: Timeline) -> Sides {
+  Sides { before: before.get(path), left: left.get(path), is_late: timeline.is_late(path, left) }
 }
 
 // Returns the paths that were edited, renamed or deleted, and the folders above them.
@@ -95,8 +102,11 @@ pub fn Sides.is_part_way(self, now: Entry?) -> Bool {
 spec fn has_later_work(path: Text, reversal: Reversal, now: Entries, begun: Set<Text>) -> Bool {
   reversal.get(path) is some(sides)
     and not are_alike(sides.before, now.get(path))
-    and not are_alike(sides.left, now.get(path))
-    and not (begun.has(path) and sides.is_part_way(now.get(path)))
+    and (sides.is_late or not is_as_left(path, sides, now, begun))
+}
+
+spec fn is_as_left(path: Text, sides: Sides, now: Entries, begun: Set<Text>) -> Bool {
+  are_alike(sides.left, now.get(path)) or (begun.has(path) and sides.is_part_way(now.get(path)))
 }
 
 // Whether it isn't the run's, and is below a path that wasn't a folder before the run.
@@ -148,8 +158,10 @@ fn with_later_work(reversal: Reversal, now: Entries, begun: Set<Text>) -> List<T
   }
 
   not_back(reversal, now).filter(path => {
-    not is_unchanged(reversal[path].left, now.get(path))
-      and not (begun.has(path) and reversal[path].is_part_way(now.get(path)))
+    sides = reversal[path]
+    if sides.is_late { return true }
+    not is_unchanged(sides.left, now.get(path))
+      and not (begun.has(path) and sides.is_part_way(now.get(path)))
   })
 }
 

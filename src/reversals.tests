@@ -1,5 +1,7 @@
+import system { FileTime }
 import ./changes { classify }
 import ./samples { entry, file, folder, tree }
+import ./snapshots { FileId, Stamp }
 
 fn before_run() -> Entries {
   tree([
@@ -26,7 +28,11 @@ fn after_run() -> Entries {
 }
 
 fn sample_reversal() -> Reversal {
-  of(classify(before_run(), after_run()), before_run(), after_run())
+  time = FileTime.from_seconds(1)
+  stamp = Stamp { id: FileId { device: 1, inode: 1 }, hard_links: 1, changed: time }
+  stamps = Map.of(after_run().keys(), path => (path, stamp))
+  timeline = Timeline { at_start: Map(), script_ended: time, at_last: stamps }
+  of(classify(before_run(), after_run()), before_run(), after_run(), timeline)
 }
 
 // Returns the obstacles after some later work, in which none removes a path.
@@ -54,6 +60,13 @@ test "later work elsewhere, and a path that's already back, aren't in the way" {
 test "a path that's neither as it was nor as it was left is in the way" {
   later: Entry? = each(file("3"), file("2", time: 1), file("1", mode: 0o600), folder(), none)
   expect obstacles_after([("rates", later)]) == ["rates"]
+}
+
+test "a path that was written late is in the way until it's back" {
+  var reversal = sample_reversal()
+  for path in ["rates", "new/b"] { reversal[path].is_late = true }
+  expect obstacles(reversal, after_run()) == ["new/b", "rates"]
+  expect obstacles(reversal, before_run()) == []
 }
 
 test "each later path in a folder that would have to go is in the way" {

@@ -6,9 +6,10 @@ import tasks
 import ./backups
 import ./changes { classify }
 import ./copying
-import ./reversals
+import ./late_work { Timeline }
+import ./reversals { Reversal }
 import ./scan
-import ./snapshots { Entries }
+import ./snapshots { Entries, Snapshot }
 
 pub fn sample_disk() -> FakeDisk {
   var disk = FakeDisk.new()
@@ -19,15 +20,21 @@ pub fn sample_disk() -> FakeDisk {
   disk
 }
 
+// Returns what it takes to reverse all that has been done to data, as if a script had just ended.
+pub fn reversal_since(start: Snapshot) -> Reversal {
+  left = scan.snapshot("data")
+  script_ended = FileTime.of(Clock.now())
+  timeline = Timeline { at_start: start.stamps, script_ended, at_last: left.stamps }
+  reversals.of(classify(start.entries, left.entries), start.entries, left.entries, timeline)
+}
+
 // Calls `script` between a backup of data in saved and its settling. Returns the starting state.
 pub fn with_backup(script: fn(io.Folder) fails io.Error) -> Entries {
   start = scan.snapshot("data")
   backup = backups.make("saved", "data", start)
   _ = tasks.sleep(1s)
   script(io.Folder.open_to_edit("data"))
-  left = scan.snapshot("data").entries
-  changes = classify(start.entries, left)
-  backup.settle(reversals.of(changes, start.entries, left), start.entries)
+  backup.settle(reversal_since(start), start.entries)
   copying.sync(io.Folder.open_to_edit("."))
   _ = tasks.sleep(1s)
   start.entries

@@ -45,10 +45,13 @@ pub fn run(folder: Path, backup: Path) -> UndoOutcome {
       }
   }
 
-  // It's only asked to change the run's own paths, and none that's already back.
+  // It's only asked to change the run's own paths, and none that's already back or was written
+  // late.
   claim before restoring.put_back(_, saved, now, paths) {
     every path in paths {
-      saved.reversal.get(path) is some(sides) and not are_alike(sides.before, now.entries.get(path))
+      saved.reversal.get(path) is some(sides)
+        and not are_alike(sides.before, now.entries.get(path))
+        and not sides.is_late
     }
   }
 

@@ -1,7 +1,8 @@
 // Rehearses a script, judges it, runs it for real and compares the two runs.
 import io
-import system
+import system { FileTime }
 import tasks
+import unix
 import ./absolute_paths
 import ./backups { Backup, NoBackup }
 import ./changes { Changes, classify, describes }
@@ -10,6 +11,7 @@ import ./dots
 import ./file_times
 import ./gate { Objection, Present, Rehearsal, Run, Start }
 import ./hazards
+import ./late_work { Timeline }
 import ./launcher { Ending, Launcher }
 import ./limits { Limits }
 import ./question
@@ -447,17 +449,37 @@ fn run_for_real(job: Job, start: Start, rehearsed: Changes, backup: Backup?) -> 
       and reversals.reverses(reversal, start.folder.entries, left.entries)
   }
 
+  // It also learns which of them came late, by a time from between the script's end and that
+  // reading, and by stamps from after the reading.
+  claim before Process.read_clock(_) { launcher.run returned _ and scan.snapshot never called }
+  claim before scan.stamps(_) { scan.snapshot returned _ }
+  claim before Backup.settle(_, reversal, _) {
+    last scan.snapshot(job.folder) returned left
+      and last Process.read_clock(:wall) returned nanos
+      and last scan.stamps(job.folder) returned at_last
+      and every path, sides in reversal {
+        sides.is_late
+          == Timeline {
+            at_start: start.folder.stamps,
+            script_ended: FileTime.from_nanos(nanos),
+            at_last,
+          }.is_late(path, left.entries)
+      }
+  }
+
   claim if backup is not none and result is not :unchecked(_, _) { Backup.settle called }
   claim if result is :matched and job.limits.allows(rehearsed) { has_kept_to_limits(job, start) }
 
   // That's the outcome, unless the folder couldn't be read.
   claim if result is :unchecked(ending, _) {
-    last launcher.run returned ending and scan.snapshot(job.folder) failed _
+    last launcher.run returned ending
+      and (scan.snapshot(job.folder) failed _ or scan.stamps(job.folder) failed _)
   } else {
     last conclude returned outcome and identical(result, outcome)
   }
 
   ending = launcher.run(start.script.location, job.arguments, job.folder)
+  script_ended = FileTime.from_nanos(Process.read_clock(:wall))
 
   // After Ctrl-C, it matters most to know how far the script got.
   left = tasks.uncanceled(forever, () => scan.snapshot(job.folder)) catch e {
@@ -466,7 +488,12 @@ fn run_for_real(job: Job, start: Start, rehearsed: Changes, backup: Backup?) -> 
 
   real = examine(start, ending, left)
   if backup is some(made) {
-    reversal = reversals.of(real.changes, start.folder.entries, left.entries)
+    at_last = tasks.uncanceled(forever, () => scan.stamps(job.folder)) catch e {
+      return :unchecked(ending, e)
+    }
+
+    timeline = Timeline { at_start: start.folder.stamps, script_ended, at_last }
+    reversal = reversals.of(real.changes, start.folder.entries, left.entries, timeline)
     tasks.uncanceled(forever, () => made.settle(reversal, start.folder.entries))
   }
 
