@@ -1,7 +1,9 @@
 #!/usr/bin/env python3
 """Types at a real terminal before --ask has printed its question."""
+import fcntl
 import os
 import pty
+import random
 import select
 import shutil
 import signal
@@ -22,7 +24,7 @@ def wait_for(source, text):
         seen += os.read(source, 4096)
 
 
-def start():
+def start(output=None):
     shutil.rmtree("books", ignore_errors=True)
     os.mkdir("books")
     open("books/ledger", "w").close()
@@ -31,6 +33,7 @@ def start():
     child, terminal = pty.fork()
     if child == 0:
         signal.alarm(60)
+        os.dup2(output or 1, 1)
         os.execv(os.environ["PROGRAM"], ["rehearse", "books", "/bin/sh", *OPTIONS, "--", "-c", BODY])
     return child, terminal
 
@@ -61,3 +64,25 @@ def try_case(early, answer):
 
 try_case(b"y\r", b"no\r")
 try_case(b"y\r", b"yes\r")
+
+# Whatever was typed before, only what's typed after decides. That goes for half a line, for Ctrl-D,
+# and for more than a terminal holds at once.
+rng = random.Random(1)
+PIECES = [b"y", b"y\r", b"yes\r", b"no\r", b"n", b"\r", b"\x04", b"y\x04", b" ", b"y\r" * 900]
+for _ in range(30):
+    early = b"".join(rng.choices(PIECES, k=rng.randint(1, 4)))
+    try_case(early, rng.choice([b"y\r", b"yes\r", b"no\r", b"\r", b"es\r", b"\x04"]))
+
+# The question is held up, in a pipe that only has room for what comes before it.
+LISTED = b"The rehearsal made 0 additions, 0 edits, 0 renames, 1 deletion:\n  ledger: deleted file\n"
+reader, writer = os.pipe()
+room = fcntl.fcntl(writer, fcntl.F_SETPIPE_SZ, 1)
+child, terminal = start(output=writer)
+wait_for(reader, b"remove?")
+os.write(writer, b"." * (room - len(LISTED)))
+type_early(terminal, b"")
+time.sleep(1)
+type_early(terminal, b"y\r")
+wait_for(reader, QUESTION.strip())
+time.sleep(1)
+expect_answer_decides(child, terminal, b"no\r", "held up")
