@@ -1,9 +1,7 @@
 # Notes
 
 ## Open questions
-Each of these has been tried, and does what it says today.
-
-1. **Should a yes that's typed at a terminal before the question count?** It does, as one that's waiting in a pipe has to. So a `y` and Enter during a slow rehearsal answer the question as soon as it's printed.
+None.
 
 ## Rules that must always hold
 1. The real run never starts if the rehearsal failed.
@@ -22,7 +20,7 @@ Each of these has been tried, and does what it says today.
 14. With `--backup`, the real run never starts without a whole, checked backup of its starting state.
 15. After an undo that says OK, every path that the real run changed is as it was before that run.
 16. An undo never changes any other path, inside the folder or outside it, and never loses what was written after the real run's script ended, within the limits that README.md gives.
-17. With `--ask`, the real run never starts without a yes, read after the rehearsal's changes were listed.
+17. With `--ask`, the real run never starts without a yes, read after the rehearsal's changes were listed. At a terminal, only a yes that's entered after the question counts.
 18. Without `--ask`, nothing is asked, and standard input isn't read.
 
 ## Other rules
@@ -55,6 +53,7 @@ Each of these has been tried, and does what it says today.
 - The report and the script's own output share standard output. If the rehearsal's report can't be written, the real run isn't started.
 - A path in the report is quoted if it has a space, a quote or a backslash, and what can't be printed is shown as `\xhh`.
 - With `--ask`, the original is looked at before the question as well as after the answer. If it has already changed, the rehearsal is refused and nothing is asked. If it changes during the wait, that's a refusal whatever the answer, and its paths follow any `! the answer was not yes`.
+- At a terminal, a job in the background stops just before the question, until `fg`. If printing the question is held up for over a quarter of a second, what was typed meanwhile is dropped too. If the waiting input can't be dropped, the exit code is 2.
 - Only a line feed or the end of the input ends the answer, which may be of any length. What follows it is left unread. A byte-order mark, a form feed or any other blank than a space, a tab or a carriage return makes it not a yes.
 - A link at the backup's DIR counts as being there, even if it dangles. DIR is checked with `--rehearse-only` too, and before any reason for a refusal is looked for.
 - The backup is made after the rehearsal has passed and any question has had its yes, and before the last look. If it fails and the original has changed, that's a refusal, with exit code 1.

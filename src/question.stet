@@ -2,9 +2,16 @@
 import io
 import system { FsError }
 import tasks
+import unix
 
 const prompt = "Go ahead with the real run? Type yes or no.\n"
 const blanks = ascii_set(" \t\r")
+
+// A print that takes longer than this was held up, and someone may have typed meanwhile.
+const quick_print = 250ms
+
+// A terminal that gives nothing for this long has nothing more waiting.
+const lull = 20ms
 
 // Returns whether the answer was yes.
 pub fn ask() -> Bool {
@@ -13,11 +20,46 @@ pub fn ask() -> Bool {
     io.write_stdout(prompt) returned _ and read_line never called
   }
 
-  claim if succeeds { last read_line returned line and result == is_yes(line) }
-  claim never uses Stdin except [read_line]
+  // Waiting input is dropped before the question at a terminal, and never anywhere else.
+  claim before io.write_stdout(_) {
+    last Terminal.is_terminal(:input) returned is_typed and is_typed == (drop_typed returned _)
+  }
 
+  claim before drop_typed { last Terminal.is_terminal(:input) returned true }
+  claim if succeeds { last read_line returned line and result == is_yes(line) }
+  claim never uses Stdin except [read_line, drop_typed]
+
+  is_at_terminal = Terminal.is_terminal(:input)
+  if is_at_terminal { drop_typed() }
+
+  began = Clock.monotonic()
   io.write_stdout(prompt)
+  if is_at_terminal and Clock.monotonic() - began > quick_print { drop_typed() }
+
   is_yes(read_line())
+}
+
+// Only in raw mode does a terminal give up a line that has no Enter yet.
+fn drop_typed() {
+  mode = set_mode(:raw)
+  var piece = read_if_waiting()
+  while piece is :ok(_) { piece = read_if_waiting() }
+  _ = set_mode(mode)
+  if piece is :failed(reason) { fail unreadable(reason) }
+  if piece is :malformed { fail unreadable(:other) }
+}
+
+// A time limit could run out before the read had even been tried. A cancel only comes at a wait.
+fn read_if_waiting() -> Stdin.read {
+  tasks.cancel_when(() => Stdin.read(4096), () => { _ = tasks.sleep(lull) })
+}
+
+// Returns the mode that the terminal had.
+fn set_mode(mode: unix.InputMode) -> unix.InputMode {
+  match Terminal.set_input_mode(mode) {
+    :done(was) => was
+    :failed(reason) => fail unreadable(reason)
+  }
 }
 
 fn is_yes(line: [u8]) -> Bool {

@@ -1,6 +1,9 @@
 import system { FakeStdin, FakeStdout }
+import unix { FakeTerminal }
 
-with Stdin = FakeStdin.new(""), Stdout = FakeStdout {}
+with Stdin = FakeStdin.new(""),
+  Stdout = FakeStdout {},
+  Terminal = FakeTerminal { has_piped_input: true }
 
 fn answer_with(input: [u8]) -> Bool {
   Stdin.input = copy input
@@ -60,4 +63,24 @@ test "no answer is read to a question that couldn't be printed" {
   Stdout.write_unbuffered.answer_next(:failed(:full))
   expect answer_with("yes\n") fails io.Error { reason: :full, .. }
   expect Stdin.input == "yes\n"
+}
+
+test "at a terminal, only what's typed after the question counts" (early: List<u8>) {
+  (answer, is_taken) = each(("y\n", true), ("\n", false), ("es\n", false))
+  Terminal.has_piped_input = false
+  Stdin.after(1s, answer)
+  expect answer_with(concat([early, each("", "y", "\nyes\n")])) == is_taken
+  expect Terminal.mode == :normal
+}
+
+test "nothing is asked at a terminal whose waiting input can't be dropped" {
+  Terminal.has_piped_input = false
+  if each(false, true) {
+    Terminal.set_input_mode.answer_next(:failed(:other))
+  } else {
+    Stdin.read.answer_next(each(:failed(:other), :malformed))
+  }
+
+  expect answer_with("yes\n") fails io.Error { path: "standard input", .. }
+  expect Stdout.out.is_empty() and Terminal.mode == :normal
 }

@@ -2,7 +2,7 @@
 import clock { FakeRandom }
 import file_details
 import system { FakeDisk, FakeEnv, FakeLog, FakeStdin, FakeStdout }
-import unix { FakeProcess, FakeStderr }
+import unix { FakeProcess, FakeStderr, FakeTerminal }
 import ./records
 import ./scopes { Scope }
 import ./wording
@@ -61,7 +61,8 @@ with Fs, Disk, FileInfo, FileControl = sample_disk(),
   Log = FakeLog.new(),
   Stdin = FakeStdin.new(""),
   Stdout = FakeStdout {},
-  Stderr = FakeStderr {}
+  Stderr = FakeStderr {},
+  Terminal = FakeTerminal { has_piped_input: true }
 
 fn sample_job(scope: Str = ".") -> Job {
   file_details.chmod("tidy.sh", 0o755)
