@@ -47,7 +47,7 @@ None.
 - A word that asks for access or change times counts even in a comment, but only as a whole word of ASCII letters, digits, underscores and dashes. The folder isn't read then, so no other reason for the refusal is given. Each word gets one line, in order of first appearance, with the script before the arguments. One that asks for both, such as `-newerac`, gets the line on access times.
 - A run fails if it exits with a code other than 0, is killed, asks at the terminal, or leaves a process running for 2 seconds after it ends. That process is killed. There's no time limit.
 - The folder is locked with flock throughout, even while `--ask` waits, and a second run on it stops with exit code 2. A run on a folder above or below it isn't kept out.
-- SIGINT, SIGTERM or SIGHUP stops the script, which gets 10 seconds to clean up. The copy is removed, what a real run had done is reported, and the program ends by that signal. A second Ctrl-C, or another signal that ends the program, leaves the copy behind.
+- The first SIGINT, SIGTERM or SIGHUP is passed on to the script and all that it started, which get 10 seconds to clean up. The copy is removed, what a real run had done is reported, and the program ends by that signal. A second Ctrl-C, or another signal that ends the program, leaves the copy behind.
 - A copy that can't be removed is named on standard error, and the job goes on.
 - If a failure or a signal ends the job during or after the rehearsal, the paths that have changed in the original are listed on standard error, before the reason.
 - The report and the script's own output share standard output. If the rehearsal's report can't be written, the real run isn't started.

@@ -1,11 +1,17 @@
 // Runs the script. The rehearsal and the real run differ only in the two paths.
 import exec
+import tasks
+import unix { SignalKind }
+import ./signals { Interrupts }
 
 // How long the script's background processes may outlast it, as one that's writing its log might.
 const leftover_grace = 2s
 
 // How long an interrupted script has to clean up.
 const stop_grace = 10s
+
+// How often a running script is looked after. Its end and a signal are seen at once.
+const tick = 50ms
 
 pub type Ending =
   | succeeded
@@ -35,43 +41,97 @@ pub fn run(program: Str, arguments: [Text], folder: Path) -> Ending {
   }
 }
 
-pub data Processes {}
+pub data Processes { interrupts: Interrupts }
 
 pub Processes is Launcher {
   fn run(self, program: Str, arguments: [Text], folder: Path) -> Launcher.run {
     // One process is started, as asked, and only its exit code 0 is a success.
-    claim before exec.run(command, options) {
+    claim before exec.start(command, options) {
       identical(command, exec.any_program(program, arguments))
         and identical(options.folder, some(folder.any_links()))
     }
 
-    claim exec.run.calls.size == 1
-    claim (result is :ended(:succeeded))
-      == any exec.run returned finished { finished.status is :exited(0) }
+    claim exec.start.calls.size == 1 or (exec.start never called and result is :ended(:interrupted))
+    claim (result is :ended(:succeeded)) == (watch returned :succeeded)
 
     // The script gets no input, since two runs couldn't both read it.
     options = exec.Start {
       output: :inherit,
       error: :inherit,
       folder: folder.any_links(),
-      group: :tree(leftover_grace),
+      group: :tree(forever),             // `watch` decides how long its processes have.
       settings: [exec.unset("OLDPWD")],  // Or `cd -` could lead from the copy to the original.
     }
 
-    stop = exec.StopOptions { grace: stop_grace }
-    finished = exec.run(exec.any_program(program, arguments), options, stop: stop) catch e {
-      return :ended(match e.reason {
-        :canceled => :interrupted
-        :output_incomplete => :left_processes
-        else => :broke("{e.reason}")
-      })
+    if @interrupts.received() is not none { return :ended(:interrupted) }
+
+    // A start that's canceled midway kills a script that may already have something to clean up.
+    command = exec.any_program(program, arguments)
+    :ended(match tasks.uncanceled(forever, () => exec.start(command, options)) {
+      :started(child) => watch(child, @interrupts)
+      :not_runnable => :broke("{exec.FailureCause.not_runnable}")
+      :failed(reason) => :broke("{reason}")
+    })
+  }
+}
+
+// `deadline` is when whatever is left of the script will be killed.
+type Watch {
+  child: read exec.Child,
+  stopped_as: Ending? = none,
+  deadline: MonotonicTime? = none,
+  was_killed: Bool = false,
+}
+
+// Returns once the script and every process that it started have ended.
+fn watch(child: exec.Child, interrupts: Interrupts) -> Ending {
+  // It has succeeded if, and only if, it exited with 0 and nothing had to be stopped or killed.
+  claim (result is :succeeded) == (last Exec.wait returned :exited(0) and Exec.signal never called)
+
+  var script = Watch { child }
+  loop {
+    invariant (Exec.signal never called) == (script.stopped_as is none and not script.was_killed)
+    invariant script.stopped_as is not some(:succeeded)
+
+    status = for_a_tick(() => Exec.wait(child))
+    if interrupts.received() is some(signal) { script.stop(signal, :interrupted) }
+
+    match status {
+      :exited(0) => return script.stopped_as
+        else if script.was_killed { :left_processes } else { :succeeded }
+      :exited(code) => return script.stopped_as else :exited(code)
+      :killed(signal) => return script.stopped_as else :killed(signal)
+      :closed | :malformed => return :broke("its result was lost")
+      :stopped(signal) if SignalKind.of_number(signal) is some(:ttin | :ttou) =>
+        script.stop(:term, :broke("{exec.FailureCause.needs_terminal}"))
+      :stopped(_) | :timed_out | :canceled => {}
     }
 
-    :ended(match finished.status {
-      :exited(0) => :succeeded
-      :exited(code) => :exited(code)
-      :killed(signal) => :killed(signal)
-      else => panic("a run that succeeds has exited or been killed")
-    })
+    script.keep_deadline()
+  }
+}
+
+// A cancel cuts one tick short, and the later ones go on in spite of it.
+fn for_a_tick<T>(wait: fn() -> T) -> T {
+  if tasks.is_canceled() { tasks.uncanceled(tick, wait) } else { tasks.limit_waits(tick, wait) }
+}
+
+// Only the first call counts. A process that's stopped has to be continued to get its signal.
+fn Watch.stop(edit self, signal: SignalKind, ending: Ending) {
+  if @stopped_as is not none { return }
+  _ = Exec.signal(@child, signal, true)
+  _ = Exec.signal(@child, :cont, true)
+  @stopped_as = ending
+  @deadline = Clock.monotonic() + stop_grace
+}
+
+fn Watch.keep_deadline(edit self) {
+  if @was_killed or Exec.has_ended(@child) { return }
+  if @deadline is some(deadline) {
+    if Clock.monotonic() < deadline { return }
+    _ = Exec.signal(@child, :kill, true)
+    @was_killed = true
+  } else if Machine.process(Exec.pid(@child)) is :failed(:missing) {
+    @deadline = Clock.monotonic() + leftover_grace
   }
 }

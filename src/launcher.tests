@@ -1,12 +1,21 @@
-import exec { FakeExec, FakeStreams, Script, Scripts }
+import exec { FakeChildren, FakeExec, FakeStreams, Script, Scripts }
 import net
+import sockets { FakeSignals }
 import tasks
+import unix { Children, FakeMachine, FakeProcess }
 
-with Exec, Scripts = FakeExec.new(), Net = FakeStreams.new()
+with Exec, Scripts = FakeExec.new(),
+  Children = FakeChildren.new(),
+  Net = FakeStreams.new(),
+  Signals = FakeSignals.new(),
+  Process = FakeProcess.new(),
+  Machine = FakeMachine.new()
 
 fn launch(script: Script) -> Ending {
   Exec.register("/bin/tidy", script)
-  with Launcher = Processes {} { run("/bin/tidy", ["-x", "a b"], "data") }
+  signals.with_interrupts(interrupts => {
+    with Launcher = Processes { interrupts } { run("/bin/tidy", ["-x", "a b"], "data") }
+  })
 }
 
 test "only exit code 0 is a success" {
@@ -20,4 +29,23 @@ test "a cancel stops the script" {
   ending =
     tasks.cancel_when(() => launch(Script { steps: [:sleep(1h)] }), () => { _ = tasks.sleep(1s) })
   expect ending == :interrupted and Exec.signals.has(:term)
+}
+
+test "the script gets the signal that the program got, and 10 seconds to clean up" {
+  signal: SignalKind = each(:int, :term, :hup)
+  Signals.after(1s, signal)
+  began = Clock.monotonic()
+  expect launch(Script { steps: [:sleep(1h)], ignores_signals: true }) == :interrupted
+  expect Exec.signals == [signal, :cont, :kill] and 11s <= Clock.monotonic() - began < 11.2s
+}
+
+test "a script that asks at the terminal is stopped" {
+  Exec.wait.answer_next(:stopped(each(SignalKind.ttin, SignalKind.ttou).number))
+  expect launch(Script { steps: [:sleep(1h)] }) is :broke(reason) and reason.contains("terminal")
+}
+
+test "whenever a signal comes, a script is either never started or gets that signal first" {
+  Signals.after(each(1..20) * 1ms, :int)
+  (ending, _) = sockets.until_signal([:int], forever, () => launch(Script { steps: [:sleep(1h)] }))
+  expect ending == :interrupted and (Exec.calls.is_empty() or Exec.signals.first() == :int)
 }

@@ -13,6 +13,7 @@ import ./question
 import ./report
 import ./restoring
 import ./scopes { Scope }
+import ./signals
 import ./stages { TempFolderInside }
 import ./undo { UndoOutcome }
 import ./wording
@@ -158,7 +159,7 @@ fn run_undo(folder: Path, backup: Path) -> u8 {
 
 // Reporting on work that was cut short takes as long as reading the folder does.
 fn until_signal(work: fn() -> u8) -> u8 {
-  (exit_code, received) = sockets.until_signal([:int, :term, :hup], forever, work)
+  (exit_code, received) = sockets.until_signal(signals.interrupting, forever, work)
   if received is some(signal) { Signals.exit_with_signal(signal) }
   exit_code
 }
@@ -246,7 +247,7 @@ fn main() -> u8 {
     backup: options.backup?.path(),
   }
 
-  until_signal(() => {
-    with Launcher = Processes {} { run(job, options.backup?.text()) }
-  })
+  until_signal(() => signals.with_interrupts(interrupts => {
+    with Launcher = Processes { interrupts } { run(job, options.backup?.text()) }
+  }))
 }
