@@ -22,6 +22,7 @@ None.
 16. An undo never changes any other path, inside the folder or outside it, and never loses what was written after the real run's script ended, within the limits that README.md gives.
 17. With `--ask`, the real run never starts without a yes, read after the rehearsal's changes were listed. At a terminal, only a yes that's entered after the question counts.
 18. Without `--ask`, nothing is asked, and standard input isn't read.
+19. While Ctrl-Z has the program stopped, the script is stopped too.
 
 ## Other rules
 - An edit is a new kind, contents, link target, mode, owner, access list or extended attribute, or a new modification time for anything but a folder. SELinux labels are ignored.
@@ -48,6 +49,7 @@ None.
 - A run fails if it exits with a code other than 0, is killed, asks at the terminal, or leaves a process running for 2 seconds after it ends. That process is killed. There's no time limit.
 - The folder is locked with flock throughout, even while `--ask` waits, and a second run on it stops with exit code 2. A run on a folder above or below it isn't kept out.
 - The first SIGINT, SIGTERM or SIGHUP is passed on to the script and all that it started, which get 10 seconds to clean up. The copy is removed, what a real run had done is reported, and the program ends by that signal. A second Ctrl-C, or another signal that ends the program, leaves the copy behind.
+- A pause doesn't count toward those 2 or 10 seconds. Its end continues all of the script's processes, even one that was stopped before it. A signal that came during it is passed on first. Where no shell could continue the program, Ctrl-Z only holds the script for a second.
 - A copy that can't be removed is named on standard error, and the job goes on.
 - If a failure or a signal ends the job during or after the rehearsal, the paths that have changed in the original are listed on standard error, before the reason.
 - The report and the script's own output share standard output. If the rehearsal's report can't be written, the real run isn't started.

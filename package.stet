@@ -5,4 +5,4 @@ limits src/main.stet
   may read anything           // To see where an absolute path in the script leads.
   may edit $1, $--backup, $TMPDIR, /tmp  // Only the script and an undo change $1.
   may run anything            // The script's copy has a path that's only known at run time.
-  only src/launcher may use programs
+  only src/launcher, src/pausing may use programs

@@ -2,6 +2,7 @@
 import exec
 import tasks
 import unix { SignalKind }
+import ./pausing { Pause, SuspendKey }
 import ./signals { Interrupts }
 
 // How long the script's background processes may outlast it, as one that's writing its log might.
@@ -67,11 +68,15 @@ pub Processes is Launcher {
 
     // A start that's canceled midway kills a script that may already have something to clean up.
     command = exec.any_program(program, arguments)
-    :ended(match tasks.uncanceled(forever, () => exec.start(command, options)) {
-      :started(child) => watch(child, @interrupts)
+    var key = SuspendKey.open()
+    ending: Ending = match tasks.uncanceled(forever, () => exec.start(command, options)) {
+      :started(child) => watch(child, @interrupts, edit key)
       :not_runnable => :broke("{exec.FailureCause.not_runnable}")
       :failed(reason) => :broke("{reason}")
-    })
+    }
+
+    key.close()
+    :ended(ending)
   }
 }
 
@@ -84,7 +89,7 @@ type Watch {
 }
 
 // Returns once the script and every process that it started have ended.
-fn watch(child: exec.Child, interrupts: Interrupts) -> Ending {
+fn watch(child: exec.Child, interrupts: Interrupts, edit key: SuspendKey) -> Ending {
   // It has succeeded if, and only if, it exited with 0 and nothing had to be stopped or killed.
   claim (result is :succeeded) == (last Exec.wait returned :exited(0) and Exec.signal never called)
 
@@ -93,7 +98,8 @@ fn watch(child: exec.Child, interrupts: Interrupts) -> Ending {
     invariant (Exec.signal never called) == (script.stopped_as is none and not script.was_killed)
     invariant script.stopped_as is not some(:succeeded)
 
-    status = for_a_tick(() => Exec.wait(child))
+    (status, is_key_pressed) =
+      for_a_tick(() => tasks.race(() => Exec.wait(child), () => key.wait()))
     if interrupts.received() is some(signal) { script.stop(signal, :interrupted) }
 
     match status {
@@ -105,6 +111,10 @@ fn watch(child: exec.Child, interrupts: Interrupts) -> Ending {
       :stopped(signal) if SignalKind.of_number(signal) is some(:ttin | :ttou) =>
         script.stop(:term, :broke("{exec.FailureCause.needs_terminal}"))
       :stopped(_) | :timed_out | :canceled => {}
+    }
+
+    if is_key_pressed {
+      tasks.uncanceled(forever, () => script.pause(interrupts, edit key))
     }
 
     script.keep_deadline()
@@ -123,6 +133,30 @@ fn Watch.stop(edit self, signal: SignalKind, ending: Ending) {
   _ = Exec.signal(@child, :cont, true)
   @stopped_as = ending
   @deadline = Clock.monotonic() + stop_grace
+}
+
+fn Watch.pause(edit self, interrupts: Interrupts, edit key: SuspendKey) {
+  // This program only stops while all of the script has, and the script is always let go again.
+  claim before SuspendKey.suspend(_) { Pause.begin returned true and Pause.end never called }
+  claim Pause.end called
+
+  began = Clock.monotonic()
+  var pause = Pause.new(Exec.pid(@child))
+  is_paused = pause.begin() catch e {
+    Log.line("rehearse: the script couldn't be paused, so it goes on: {e}")
+    false
+  }
+
+  if is_paused { key.suspend() }
+  @deadline = @deadline.map(deadline => deadline + (Clock.monotonic() - began))
+
+  // After `kill %1`, the signal has to reach each process before it can take another step.
+  if interrupts.received() is some(signal) {
+    @stop(signal, :interrupted)
+    _ = tasks.sleep(tick)
+  }
+
+  pause.end()
 }
 
 fn Watch.keep_deadline(edit self) {

@@ -1,6 +1,7 @@
 import exec { FakeChildren, FakeExec, FakeStreams, Script, Scripts }
 import net
 import sockets { FakeSignals }
+import system { FakeDisk, FakeLog }
 import tasks
 import unix { Children, FakeMachine, FakeProcess }
 
@@ -8,7 +9,9 @@ with Exec, Scripts = FakeExec.new(),
   Children = FakeChildren.new(),
   Net = FakeStreams.new(),
   Signals = FakeSignals.new(),
-  Process = FakeProcess.new(),
+  Fs, Disk, FileInfo, FileControl = FakeDisk.new(),
+  Log = FakeLog.new(),
+  Process, ProcessControl = FakeProcess.new(),
   Machine = FakeMachine.new()
 
 fn launch(script: Script) -> Ending {
@@ -48,4 +51,11 @@ test "whenever a signal comes, a script is either never started or gets that sig
   Signals.after(each(1..20) * 1ms, :int)
   (ending, _) = sockets.until_signal([:int], forever, () => launch(Script { steps: [:sleep(1h)] }))
   expect ending == :interrupted and (Exec.calls.is_empty() or Exec.signals.first() == :int)
+}
+
+test "if the script can't be paused, the program says so, and doesn't stop either" {
+  Signals.after(1s, :tstp)  // This disk has no /proc.
+  expect launch(Script { steps: [:sleep(2s)] }) == :succeeded
+  expect ProcessControl.signal never called and Log.lines[0].contains("couldn't be paused")
+  expect ProcessControl.signal_group.calls.map(call => call.args.what) == [:stop, :cont]
 }
