@@ -39,3 +39,12 @@ expect_exit 0 data bin/other -- -c 'echo "I am ${0##*/}"'
 begin "the text is searched through the link" 'cd ..'
 ln -s job bin/other
 expect_refusal "! line 3 of the script has .." data bin/other
+
+begin "a script that's given as standard input" 'rm a'
+expect_exit 2 data /dev/stdin $anything < bin/job
+expect_text "name the script by its own path"
+[ ! -s out ] || fail "it was rehearsed"
+cat bin/job | expect_exit 2 data /dev/stdin $anything
+[ ! -s out ] && [ -e data/a ] || fail "it was rehearsed from a pipe"
+expect_exit 0 data /dev/fd/3 $anything 3< bin/job
+[ ! -e data/a ] || fail "the real run didn't happen"
