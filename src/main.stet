@@ -13,6 +13,7 @@ import ./question
 import ./report
 import ./restoring
 import ./scopes { Scope }
+import ./scripts { LinkThroughSelf }
 import ./signals
 import ./stages { TempFolderInside }
 import ./undo { UndoOutcome }
@@ -120,6 +121,7 @@ fn run(job: Job, backup_name: Text?) -> u8 {
       CopyUnreadable(left) => "the rehearsal {wording.of_ending(left.ending)}, and its copy couldn't be read afterward: {left.cause}"
       NoBackup(cause) => wording.of_no_backup(cause)
       FolderInUse(_) => in_use
+      LinkThroughSelf(_) => "the real run couldn't start a script through /dev/stdin or another link into /proc/self, so name the script by its own path"
       TempFolderInside(_) => "the temporary folder is inside the folder, so set TMPDIR to another"
       OwnerNotKept(lost) => "a copy of {wording.of_path(lost.path)} can't have its owner and group, so run this as its owner or as root"
       CopyDiffers(copied) => "the copy of {wording.of_path(copied.path)} isn't like the original, which is changing or needs TMPDIR on the same kind of disk"

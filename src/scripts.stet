@@ -6,6 +6,9 @@ import unix { Metadata }
 import ./scan
 import ./snapshots { Stamp, name_of }
 
+// Linux follows no more links than this in one path.
+const max_links = 40
+
 pub const access_list_name = "system.posix_acl_access"
 
 // What a script can find out about its own file, or about the link that it was named by.
@@ -23,6 +26,9 @@ pub data Script {
   bytes: List<u8>,
 }
 
+// The script was named by a link that leads somewhere else for each process, as /dev/stdin does.
+pub data LinkThroughSelf {}
+
 pub fn load(path: Path) -> Script {
   claim if succeeds { result.location.ends_with("/{name_of(path.display())}") }
 
@@ -34,6 +40,7 @@ pub fn load(path: Path) -> Script {
   opened = file_details.metadata_of(file)
   access_list = access_list_of(file)
   (location, target) = (location_of(path), io.real_path(path))
+  if location != target and leads_through_self(location, max_links) { fail LinkThroughSelf {} }
   bytes = file.read_all()
 
   // This comes last, so that it shows a link that was pointed elsewhere during the read.
@@ -68,4 +75,24 @@ fn location_of(path: Path) -> Text {
   name = name_of(given)
   parent = io.real_path(system.any_path("{given.trim_suffix(name)}."))
   "{parent.trim_suffix("/")}/{name}"
+}
+
+// Whether following `place` goes through /proc/self. Only its last name may be a link.
+fn leads_through_self(place: Str, links_left: Int) -> Bool {
+  if place == "/proc/self" or place == "/proc/thread-self" { return true }
+  if place.starts_with("/proc/") { return false }  // It's of one process, whichever follows it.
+
+  path = system.any_path(place)
+  if file_details.metadata(path, follow: false)?.kind is not some(:link) { return false }
+  if links_left == 0 { fail io.error(path, :invalid) }
+
+  text = system.decode_file_name(file_details.link_target(path))
+  var folder: Text = if text.starts_with("/") { "/" } else { place.trim_suffix(name_of(place)) }
+  for name in text.split('/') {
+    step = "{folder.trim_suffix("/")}/{name}"
+    if leads_through_self(step, links_left - 1) { return true }
+    folder = io.real_path(system.any_path(step))
+  }
+
+  false
 }

@@ -18,7 +18,7 @@ os.symlink("/proc/self/cwd", "here")
 os.symlink("bin/deep", "down")
 
 held = os.open("job", os.O_RDONLY)
-PLAIN = ["job", "down/../../job", f"/proc/{os.getpid()}/fd/{held}"]
+PLAIN = ["job", "down/../../job", f"/proc/{os.getpid()}/cwd/job", f"/proc/{os.getpid()}/fd/{held}"]
 OWN = ["/dev/fd/0", "/dev/fd/3", "/proc/self/fd/3", "/proc/thread-self/fd/3", "/proc/self/cwd/job", "here/job"]
 STDIN = ["/dev/stdin", "/dev//./stdin", "/dev/pts/../stdin"]
 
