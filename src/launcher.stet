@@ -96,7 +96,6 @@ fn watch(child: exec.Child, interrupts: Interrupts, edit key: SuspendKey) -> End
   var script = Watch { child }
   loop {
     invariant (Exec.signal never called) == (script.stopped_as is none and not script.was_killed)
-    invariant script.stopped_as is not some(:succeeded)
 
     (status, is_key_pressed) =
       for_a_tick(() => tasks.race(() => Exec.wait(child), () => key.wait()))
