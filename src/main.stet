@@ -9,6 +9,7 @@ import ./backups { NoBackup, Unusable }
 import ./copying { OwnerNotKept }
 import ./launcher { Launcher, Processes }
 import ./limits { Limit, Limits }
+import ./locks { FolderInUse }
 import ./question
 import ./report
 import ./restoring
@@ -18,7 +19,7 @@ import ./signals
 import ./stages { TempFolderInside }
 import ./undo { UndoOutcome }
 import ./wording
-import ./workflow { CopyDiffers, CopyIsOriginal, CopyUnreadable, FolderInUse, Job, Outcome }
+import ./workflow { CopyDiffers, CopyIsOriginal, CopyUnreadable, Job, Outcome }
 
 // Nothing is started except by the workflow, whose claims say when.
 claim never uses Launcher except [workflow.run]
@@ -34,7 +35,7 @@ claim never uses Stdin except [question.ask]
 claim never uses files except [
   files.read,
   Launcher,
-  workflow.lock,
+  locks.lock,
   stages.with_stage,
   backups.make,
   backups.Backup.settle,

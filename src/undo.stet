@@ -3,11 +3,11 @@ import io
 import tasks
 import ./backups
 import ./changes { Changes, classify, describes }
+import ./locks
 import ./report
 import ./restoring
 import ./reversals { are_alike }
 import ./scan
-import ./workflow
 
 // `troubles` are the reasons for a failure.
 pub type UndoOutcome =
@@ -30,7 +30,7 @@ spec fn tells_the_truth(folder: Path, changes: Changes, not_back: [Text]) -> Boo
 
 pub fn run(folder: Path, backup: Path) -> UndoOutcome {
   // Nothing is changed until the folder is locked, and a reading of it has nothing in the way.
-  claim before scan.snapshot(_) { workflow.lock(folder) returned _ }
+  claim before scan.snapshot(_) { locks.lock(folder) returned _ }
   claim before restoring.put_back(changed, saved, now, _) {
     changed == folder
       and last io.real_path(folder) returned real
@@ -57,7 +57,7 @@ pub fn run(folder: Path, backup: Path) -> UndoOutcome {
 
   // Whoever is told that nothing was undone can rely on it.
   claim (fails or result is :refused(_)) == (restoring.put_back never called)
-  claim never uses files except [files.read, workflow.lock, restoring.put_back]
+  claim never uses files except [files.read, locks.lock, restoring.put_back]
 
   // A refusal names the paths that are in the way, and there is one.
   claim if succeeds and result is :refused(listed) {
@@ -77,7 +77,7 @@ pub fn run(folder: Path, backup: Path) -> UndoOutcome {
     tells_the_truth(folder, changes, not_back)
   }
 
-  _lock = workflow.lock(folder)
+  _lock = locks.lock(folder)
   saved = backups.open(backup, io.real_path(folder))
   now = scan.snapshot(folder)
   obstacles = reversals.obstacles(saved.reversal, now.entries, restoring.begun(saved, now))

@@ -1,9 +1,9 @@
 // These tests undo a run on a fake disk, which fails, loses power and is shared.
 import clock { FakeRandom }
 import system { FakeLog, FakeStdout }
+import ./locks { FolderInUse }
 import ./sample_runs { changes_since, run_with_every_change, sample_disk }
 import ./snapshots { Entries }
-import ./workflow { FolderInUse }
 
 with Fs, Disk, FileInfo, FileControl = sample_disk(),
   Random = FakeRandom.new(),

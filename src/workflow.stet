@@ -14,6 +14,7 @@ import ./hazards
 import ./late_work { Timeline }
 import ./launcher { Ending, Launcher }
 import ./limits { Limits }
+import ./locks { lock }
 import ./question
 import ./report
 import ./reversals
@@ -40,7 +41,6 @@ pub type Outcome =
   | surprised(real: Run, List<Surprise>)
   | unchecked(Ending, io.Error)
 
-pub data FolderInUse {}
 pub data CopyDiffers { path: Text }
 pub data CopyIsOriginal { path: Text }
 pub data CopyUnreadable { ending: Ending, cause: io.Error }
@@ -288,12 +288,6 @@ pub fn run(job: Job) -> Outcome {
 
 fn back_up(job: Job, start: Start) -> Backup? {
   backups.make(try job.backup, job.folder, start.folder)
-}
-
-pub fn lock(folder: Path) -> io.Lock {
-  io.Folder.open_to_edit(folder).lock(wait: 0s) catch io.Error { reason: :busy, .. } {
-    fail FolderInUse {}
-  }
 }
 
 fn spellings_of(job: Job, start: Start, home: Text?) -> List<Text> {

@@ -3,6 +3,7 @@ import clock { FakeRandom }
 import file_details
 import system { FakeDisk, FakeEnv, FakeLog, FakeStdin, FakeStdout }
 import unix { FakeProcess, FakeStderr, FakeTerminal }
+import ./locks { FolderInUse }
 import ./records
 import ./scopes { Scope }
 import ./wording
