@@ -12,8 +12,38 @@ const max_path_bytes = 4096
 
 const quotes = ascii_set(`\"'`)
 
+// The absolute paths of a folder, or of what's in it, that a script might use. One that begins with
+// the home folder is written out in full, and `home` is the value that was put in.
+pub data Spellings { paths: List<Text>, home: Text? }
+
+// Whether they have the folder's real path, and go by the user's own home.
+pub spec fn are_spellings_of(spellings: Spellings, folder: Path) -> Bool {
+  last io.real_path(folder) returned real
+    and spellings.paths.has(real)
+    and last home_folder returned home
+    and spellings.home == home
+}
+
+// Returns the folder's real path, and each path in the text that leads into it.
+pub fn Spellings.find(folder: Path, contents: Snapshot, text: [u8]) -> Spellings {
+  claim if succeeds { are_spellings_of(result, folder) }
+
+  home = home_folder()
+  var paths = leading_into(contents, text, home)
+  _ = paths.push_unique(io.real_path(folder))
+  Spellings { paths, home }
+}
+
+pub fn Spellings.mentioned_in(self, text: [u8]) -> List<Text> {
+  @paths.filter(path => mentions(text, path, @home))
+}
+
+pub fn Spellings.is_any_mentioned_in(self, text: [u8]) -> Bool {
+  @paths.any(path => mentions(text, path, @home))
+}
+
 // Returns HOME's value, unless it's unset or isn't absolute.
-pub fn home_folder() -> Text? {
+fn home_folder() -> Text? {
   home = try Env.get("HOME")
   if home.starts_with("/") { "{home}" } else { none }
 }
@@ -38,7 +68,7 @@ fn has_path(text: [u8], wanted: [u8], home: Text?) -> Bool {
 
 // Returns the text's absolute paths that lead to something in the folder, each cut where it enters.
 // A place has endless spellings, so this asks the disk where each one leads.
-pub fn leading_into(folder: Snapshot, text: [u8], home: Text?) -> List<Text> {
+fn leading_into(folder: Snapshot, text: [u8], home: Text?) -> List<Text> {
   inside = Set.of(folder.stamps.map((_, stamp) => stamp.id))
   var found = Set<Text>()
   for form in [copy text, unquoted(text)] {

@@ -3,20 +3,13 @@
 // Reading a folder resets its access times, and Stet can't read without doing so. Both runs of a
 // script that goes by those would pick the wrong files, and agree. A copy has new change times, so
 // the rehearsal of a script that goes by those says nothing of the real run.
-import system
 
 pub type Kind = access | change
 
 pub data TimeWord { text: Text, kind: Kind }
 
-// Returns the words by which a #! script or its arguments ask for such a time.
-pub fn asked_for(script: [u8], arguments: [Text]) -> List<TimeWord> {
-  var found = if script.starts_with("#!") { words_in(script) } else { [] }
-  for argument in arguments { found.append(words_in(system.raw_name_bytes(argument))) }
-  Set.of(found).keys()
-}
-
-fn words_in(text: [u8]) -> List<TimeWord> {
+// Returns the words by which the text asks for such a time.
+pub fn words_in(text: [u8]) -> List<TimeWord> {
   text
     .split_where(byte => not (byte.is_letter() or byte.is_digit() or byte is '_' | '-'))
     .filter_map(word => kind_of(word).map(kind => TimeWord { text: word.utf8_lossy(), kind }))
@@ -35,14 +28,4 @@ fn kind_of(word: [u8]) -> Kind? {
     "-ctime" | "-cmin" | "-cnewer" | "st_ctime" | "st_ctime_ns" | "getctime" => :change
     else => none
   }
-}
-
-test "only whole words count, and each is listed once" {
-  script = "#!/bin/sh\nfind . -atime +3 -o -atime 0 -neweram a -newermt b # noatime, un-used"
-  expect asked_for(script, ["os.stat(p).st_atime", "--atime-preserve"]).map(word => word.text)
-    == ["-atime", "-neweram", "st_atime"]
-}
-
-test "a compiled program's own words don't count" {
-  expect asked_for("ELF -atime -amin", ["-amin"]) == [TimeWord { text: "-amin", kind: :access }]
 }

@@ -1,14 +1,12 @@
 // Decides whether a script may be rehearsed, and whether it may then run for real.
-import system
-import ./absolute_paths
+import ./absolute_paths { Spellings }
 import ./changes { Changes }
 import ./differences
-import ./dots
-import ./file_times { TimeWord }
 import ./hazards { Hazard }
 import ./launcher { Ending }
 import ./limits { Breach, Limits }
 import ./scripts { Script }
+import ./search { Finding }
 import ./snapshots { Entries, Snapshot, Stamp }
 
 // The starting state that a rehearsal stands on.
@@ -25,11 +23,7 @@ pub data Present { entries: Entries, script: Script, stamps: Map<Text, Stamp> }
 
 pub type Objection =
   | hazard(Hazard)
-  | script_names_folder(spelling: Text)
-  | argument_names_folder(argument: Text)
-  | script_has_dots(line: Int)
-  | argument_has_dots(argument: Text)
-  | asks_for_time(TimeWord)
+  | in_text(Finding)
   | rehearsal_failed(Ending)
   | breach(Breach)
   | made_hazard(Hazard)
@@ -38,48 +32,39 @@ pub type Objection =
   | script_changed
   | not_yes
 
-pub spec fn names_folder(script: [u8], arguments: [Text], spellings: [Text], home: Text?) -> Bool {
-  any spelling in spellings {
-    absolute_paths.mentions(script, spelling, home) or any argument in arguments {
-      absolute_paths.mentions(system.raw_name_bytes(argument), spelling, home)
-    }
-  }
+fn objections_to_text(findings: [Finding]) -> List<Objection> {
+  findings.map(finding => Objection.in_text(finding))
 }
 
-// `spellings` are absolute paths of the folder, or of what's in it. By one of those, a rehearsal
-// would reach the original.
+// These can't wait for the starting state, since reading the folder resets its access times.
+pub fn objections_to_reading(script: Script, arguments: [Text]) -> List<Objection> {
+  objections_to_text(search.for_times(script.bytes, arguments))
+}
+
 pub fn objections_to_start(
   start: Start,
   arguments: [Text],
-  spellings: [Text],
-  home: Text?,
+  spellings: Spellings,
 ) -> List<Objection> {
   claim result.is_empty()
     == (hazards.is_enclosed(start.folder)
-      and not names_folder(start.script.bytes, arguments, spellings, home)
-      and dots.may_run(start.script.bytes, arguments))
-  claim result.any(objection => objection is :script_has_dots(_) | :argument_has_dots(_))
-    == not dots.may_run(start.script.bytes, arguments)
-
-  in_script =
-    spellings.filter(spelling => absolute_paths.mentions(start.script.bytes, spelling, home))
-  in_arguments = arguments.filter(argument => {
-    spellings.any(
-      spelling => absolute_paths.mentions(system.raw_name_bytes(argument), spelling, home)
-    )
-  })
-
-  prove names_folder(start.script.bytes, arguments, spellings, home)
-    == not (in_script.is_empty() and in_arguments.is_empty())
-
-  dotted_lines = dots.lines_in_script(start.script.bytes)
-  dotted_arguments = arguments.filter(argument => dots.are_in_argument(argument))
+      and not search.names_folder(start.script.bytes, arguments, spellings)
+      and search.has_no_dots(start.script.bytes, arguments))
+  claim result.any(objection => objection is :in_text(:script_has_dots(_) | :argument_has_dots(_)))
+    == not search.has_no_dots(start.script.bytes, arguments)
 
   hazards.find(start.folder).map(hazard => Objection.hazard(hazard))
-    + in_script.map(spelling => Objection.script_names_folder(spelling))
-    + in_arguments.map(argument => Objection.argument_names_folder(argument))
-    + dotted_lines.map(line => Objection.script_has_dots(line))
-    + dotted_arguments.map(argument => Objection.argument_has_dots(argument))
+    + objections_to_text(search.for_folder(start.script.bytes, arguments, spellings))
+    + objections_to_text(search.for_dots(start.script.bytes, arguments))
+}
+
+// A script in the folder is copied with it, and may have been edited since it was searched. If it's
+// a link, it may have been pointed elsewhere.
+pub fn objections_to_copy(copied: [u8], script: Script) -> List<Objection> {
+  claim result.is_empty() == (copied == script.bytes and search.has_no_dots(copied, []))
+
+  with_dots = objections_to_text(search.for_dots(copied, []))
+  if with_dots.is_empty() and copied != script.bytes { [:script_changed] } else { with_dots }
 }
 
 pub spec fn are_apart(copied: Snapshot, original: Snapshot) -> Bool {

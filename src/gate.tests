@@ -26,29 +26,29 @@ fn start_with(script: Str) -> Start {
 }
 
 test "a script isn't rehearsed if it could reach the original" {
-  spellings: List<Text> = ["/srv/data", "/data"]
-  expect objections_to_start(start_with("rm a"), ["/usr/bin/gzip"], spellings, none) == []
-  expect objections_to_start(start_with("rm /data/a"), ["/srv/data/a"], spellings, none)
-    == [:script_names_folder("/data"), :argument_names_folder("/srv/data/a")]
+  spellings = Spellings { paths: ["/srv/data", "/data"], home: none }
+  expect objections_to_start(start_with("rm a"), ["/usr/bin/gzip"], spellings) == []
+  expect objections_to_start(start_with("rm /data/a"), ["/srv/data/a"], spellings)
+    == [:in_text(:script_names_folder("/data")), :in_text(:argument_names_folder("/srv/data/a"))]
 
   var start = start_with("rm a")
   start.folder.entries["a"] = entry(:link("/etc"))
-  expect objections_to_start(start, [], spellings, none)
-    == [:hazard(:link_leads_outside("a", "/etc"))]
+  expect objections_to_start(start, [], spellings) == [:hazard(:link_leads_outside("a", "/etc"))]
 }
 
 test "two dots come after the other reasons, by line and then by argument" {
   var start = start_with("#!/bin/sh\nrm /data/a ../b ../c\n\ncd ..")
   start.folder.entries["a"] = entry(:link("/etc"))
-  expect objections_to_start(start, ["..", "/data/..", "a", ".."], ["/data"], none) == [
+  spellings = Spellings { paths: ["/data"], home: none }
+  expect objections_to_start(start, ["..", "/data/..", "a", ".."], spellings) == [
     :hazard(:link_leads_outside("a", "/etc")),
-    :script_names_folder("/data"),
-    :argument_names_folder("/data/.."),
-    :script_has_dots(2),
-    :script_has_dots(4),
-    :argument_has_dots(".."),
-    :argument_has_dots("/data/.."),
-    :argument_has_dots(".."),
+    :in_text(:script_names_folder("/data")),
+    :in_text(:argument_names_folder("/data/..")),
+    :in_text(:script_has_dots(2)),
+    :in_text(:script_has_dots(4)),
+    :in_text(:argument_has_dots("..")),
+    :in_text(:argument_has_dots("/data/..")),
+    :in_text(:argument_has_dots("..")),
   ]
 }
 

@@ -7,6 +7,7 @@ import ./gate { Objection }
 import ./hazards { Hazard }
 import ./launcher { Ending }
 import ./limits { Breach, Class }
+import ./search { Finding }
 import ./snapshots { State }
 import ./surprises { Surprise }
 
@@ -117,9 +118,8 @@ table why_lost(time: file_times.Kind) -> Str {
   :change => "a copy can't keep the change times"
 }
 
-pub fn of_objection(objection: Objection) -> Text {
-  match objection {
-    :hazard(hazard) => of_hazard(hazard)
+fn of_finding(finding: Finding) -> Text {
+  match finding {
     :script_names_folder(path) => "the script names {of_path(path)}, but has to use relative paths"
     :argument_names_folder(argument) =>
       "the argument {of_path(argument)} has to use a relative path"
@@ -128,6 +128,13 @@ pub fn of_objection(objection: Objection) -> Text {
     :argument_has_dots(argument) =>
       "the argument {of_path(argument)} has .., which could lead outside the folder"
     :asks_for_time(word) => "the script or an argument has {word.text}, but {why_lost(word.kind)}"
+  }
+}
+
+pub fn of_objection(objection: Objection) -> Text {
+  match objection {
+    :hazard(hazard) => of_hazard(hazard)
+    :in_text(finding) => of_finding(finding)
     :rehearsal_failed(ending) => "the rehearsal {of_ending(ending)}"
     :breach(breach) => of_breach(breach)
     :made_hazard(hazard) => "after the rehearsal, {of_hazard(hazard)}"

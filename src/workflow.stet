@@ -3,12 +3,9 @@ import io
 import system { FileTime }
 import tasks
 import unix
-import ./absolute_paths
 import ./backups { Backup, NoBackup }
 import ./changes { Changes, classify, describes }
 import ./differences
-import ./dots
-import ./file_times
 import ./gate { Objection, Present, Rehearsal, Run, Start }
 import ./hazards
 import ./late_work { Timeline }
@@ -20,6 +17,7 @@ import ./report
 import ./reversals
 import ./scan
 import ./scripts
+import ./search
 import ./snapshots { Snapshot, Stamp }
 import ./stages { Stage }
 import ./surprises { Surprise }
@@ -74,26 +72,28 @@ pub fn run(job: Job) -> Outcome {
   // Neither the script nor an argument spells out an absolute path that leads into the folder,
   // whether from the root or from the home folder.
   claim before rehearse(_, start) {
-    last absolute_paths.home_folder returned home
-      and last spellings_of(job, start, home) returned spellings
-      and not gate.names_folder(start.script.bytes, job.arguments, spellings, home)
+    last search.for_spellings(
+      start.script.bytes, job.arguments, job.folder, contents,
+    ) returned spellings
+      and identical(contents, start.folder)
+      and not search.names_folder(start.script.bytes, job.arguments, spellings)
   }
 
   // A script that's found to go by access or change times is turned away before the folder is read,
   // and so gets no run.
   claim before scan.snapshot(_) {
     last scripts.load(job.script) returned script
-      and file_times.asked_for(script.bytes, job.arguments).is_empty()
+      and search.for_times(script.bytes, job.arguments).is_empty()
   }
 
   claim before launcher.run(_, _, _) {
     last scripts.load(job.script) returned script
-      and file_times.asked_for(script.bytes, job.arguments).is_empty()
+      and search.for_times(script.bytes, job.arguments).is_empty()
   }
 
   // No run, rehearsed or real, has two dots in its arguments or in the script as it was last read.
   claim before launcher.run(_, arguments, _) {
-    last scripts.load returned script and dots.may_run(script.bytes, arguments)
+    last scripts.load returned script and search.has_no_dots(script.bytes, arguments)
   }
 
   // The rehearsal passed, and a look that was taken after it found its starting state unchanged.
@@ -224,18 +224,15 @@ pub fn run(job: Job) -> Outcome {
   stages.check_apart_from(job.folder)
   _lock = lock(job.folder)
   program = scripts.load(job.script)
-  words = file_times.asked_for(program.bytes, job.arguments)
-  if not words.is_empty() {
-    return :refused(words.map(word => Objection.asks_for_time(word)))
-  }
-
-  start = Start { script: program, folder: scan.snapshot(job.folder) }
-  home = absolute_paths.home_folder()
-  spellings = spellings_of(job, start, home)
-  var objections = gate.objections_to_start(start, job.arguments, spellings, home)
+  var objections = gate.objections_to_reading(program, job.arguments)
   if not objections.is_empty() { return :refused(objections) }
 
-  prove dots.may_run(start.script.bytes, job.arguments)
+  start = Start { script: program, folder: scan.snapshot(job.folder) }
+  spellings = search.for_spellings(start.script.bytes, job.arguments, job.folder, start.folder)
+  objections = gate.objections_to_start(start, job.arguments, spellings)
+  if not objections.is_empty() { return :refused(objections) }
+
+  prove search.has_no_dots(start.script.bytes, job.arguments)
   io.write_stdout(report.rehearsal_heading)
   var backup: Backup? = none
   rehearsed = {
@@ -288,18 +285,6 @@ pub fn run(job: Job) -> Outcome {
 
 fn back_up(job: Job, start: Start) -> Backup? {
   backups.make(try job.backup, job.folder, start.folder)
-}
-
-fn spellings_of(job: Job, start: Start, home: Text?) -> List<Text> {
-  claim if succeeds {
-    last io.real_path(job.folder) returned real and result.has(real)
-  }
-
-  // No path goes on past a line feed, so none is made of two of these.
-  texts = [start.script.bytes] + job.arguments.map(argument => system.raw_name_bytes(argument))
-  var spellings = absolute_paths.leading_into(start.folder, texts.join("\n".bytes), home)
-  _ = spellings.push_unique(io.real_path(job.folder))
-  spellings
 }
 
 // Whether `run` has the latest run's ending, and tells the truth of a later look at its folder.
@@ -355,7 +340,7 @@ fn rehearse_on(stage: Stage, job: Job, start: Start) -> Rehearsal {
     program == stage.program
       and last Stage.read_program(stage) returned bytes
       and bytes == start.script.bytes
-      and dots.may_run(bytes, [])
+      and search.has_no_dots(bytes, [])
   }
 
   // What's judged is its own ending, and what it left in the copy and around it.
@@ -373,12 +358,8 @@ fn rehearse_on(stage: Stage, job: Job, start: Start) -> Rehearsal {
 
   if gate.shared_path(copied, start.folder) is some(path) { fail CopyIsOriginal { path } }
 
-  // A script in the folder is copied with it, and may have been edited since it was searched. If
-  // it's a link, it may have been pointed elsewhere.
-  program = stage.read_program()
-  objections = dots.lines_in_script(program).map(line => Objection.script_has_dots(line))
+  objections = gate.objections_to_copy(stage.read_program(), start.script)
   if not objections.is_empty() { fail CopyRefused { objections } }
-  if program != start.script.bytes { fail CopyRefused { objections: [:script_changed] } }
 
   // The original is locked during the real run, so a script that minds that has to mind it now.
   _lock = lock(stage.folder)
