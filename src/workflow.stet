@@ -3,7 +3,7 @@ import io
 import system { FileTime }
 import tasks
 import unix
-import ./backups { Backup, NoBackup }
+import ./backups { Backup }
 import ./changes { Changes, classify, describes }
 import ./differences
 import ./gate { Objection, Present, Rehearsal, Run, Start }
@@ -42,7 +42,12 @@ pub type Outcome =
 pub data CopyDiffers { path: Text }
 pub data CopyIsOriginal { path: Text }
 pub data CopyUnreadable { ending: Ending, cause: io.Error }
-data CopyRefused { objections: List<Objection> }
+
+// How a step before the real run turns the job away.
+data Refusal { objections: List<Objection> }
+
+// What a job has in hand once nothing stands in the way of its real run.
+data Clearance { rehearsed: Changes, backup: Backup? }
 
 // Whether a rehearsal has passed, and the last look found its starting state unchanged.
 spec fn is_cleared(job: Job) -> Bool {
@@ -223,64 +228,84 @@ pub fn run(job: Job) -> Outcome {
   if job.backup is some(place) { _ = backups.check_place(place, job.folder) }
   stages.check_apart_from(job.folder)
   _lock = lock(job.folder)
-  program = scripts.load(job.script)
-  var objections = gate.objections_to_reading(program, job.arguments)
-  if not objections.is_empty() { return :refused(objections) }
+  start = read_start(job) catch Refusal(refusal) { return :refused(refusal.objections) }
 
-  start = Start { script: program, folder: scan.snapshot(job.folder) }
-  spellings = search.for_spellings(start.script.bytes, job.arguments, job.folder, start.folder)
-  objections = gate.objections_to_start(start, job.arguments, spellings)
-  if not objections.is_empty() { return :refused(objections) }
-
-  prove search.has_no_dots(start.script.bytes, job.arguments)
   io.write_stdout(report.rehearsal_heading)
-  var backup: Backup? = none
-  rehearsed = {
-    rehearsal = rehearse(job, start) catch CopyRefused(found) {
-      prove launcher.run never called
-      return :refused(found.objections)
-    }
-
-    io.write_stdout(report.of_changes("rehearsal", rehearsal.run.changes))
-    objections = gate.objections_to_rehearsal(rehearsal, job.limits)
-    if objections.is_empty() and job.ask {
-      // If the rehearsal has reached the original, that news can't wait for an answer.
-      objections = gate.objections_to_present(start, look_again(job))
-      if not objections.is_empty() { return :refused(objections) }
-      if not question.ask() { objections.push(:not_yes) }
-    }
-
-    var backup_failure: NoBackup? = none
-    if objections.is_empty() and not job.rehearse_only {
-      io.write_stdout(report.real_run_heading)
-      backup = back_up(job, start) catch e {
-        backup_failure = e
-        none
+  clearance = clear(job, start) catch e {
+    match e {
+      Refusal(refusal) => return :refused(refusal.objections)
+      else => {
+        warn_of_changes(job.folder, start)
+        fail e
       }
     }
-
-    // Even a rehearsal that's refused may have reached the original, so it gets this look too.
-    // Nothing may be printed between it and the real run, since a print can wait for any time.
-    objections.append(gate.objections_to_present(start, look_again(job)))
-
-    // A folder that has changed spoils its backup too, but is refused as it would be without one.
-    if objections.is_empty() and backup_failure is some(failure) { fail failure }
-    rehearsal.run.changes
-  } catch e {
-    if backup is some(unused) { unused.discard() }
-    warn_of_changes(job.folder, start)
-    fail e
-  }
-
-  if not objections.is_empty() {
-    if backup is some(unused) { unused.discard() }
-    return :refused(objections)
   }
 
   if job.rehearse_only { return :only_rehearsed }
+  run_for_real(job, start, clearance.rehearsed, clearance.backup)
+}
 
-  prove last scripts.load returned script and script.bytes == start.script.bytes
-  run_for_real(job, start, rehearsed, backup)
+fn refuse_if_any(take objections: List<Objection>) {
+  if not objections.is_empty() { fail Refusal { objections } }
+}
+
+// Reads the script and the folder, and refuses them if they aren't safe to rehearse.
+fn read_start(job: Job) -> Start {
+  script = scripts.load(job.script)
+  refuse_if_any(gate.objections_to_reading(script, job.arguments))
+
+  start = Start { script, folder: scan.snapshot(job.folder) }
+  spellings = search.for_spellings(start.script.bytes, job.arguments, job.folder, start.folder)
+  refuse_if_any(gate.objections_to_start(start, job.arguments, spellings))
+  start
+}
+
+// Takes the job from its rehearsal through its last look. It only returns if every step has passed.
+fn clear(job: Job, start: Start) -> Clearance {
+  rehearsal = rehearse(job, start)
+  io.write_stdout(report.of_changes("rehearsal", rehearsal.run.changes))
+  objections = gate.objections_to_rehearsal(rehearsal, job.limits)
+  if not objections.is_empty() { fail refusal_with_changes(job, start, objections) }
+
+  if job.ask {
+    check_unchanged(job, start)  // If the rehearsal has reached the original, that news can't wait.
+    if not question.ask() { fail refusal_with_changes(job, start, [:not_yes]) }
+  }
+
+  if job.rehearse_only {
+    check_unchanged(job, start)
+    return Clearance { rehearsed: rehearsal.run.changes, backup: none }
+  }
+
+  // Nothing may be printed after the last look, since a print can wait for any time.
+  io.write_stdout(report.real_run_heading)
+  Clearance { rehearsed: rehearsal.run.changes, backup: back_up_and_look_again(job, start) }
+}
+
+// Even a job that's refused may have reached the original, so its reasons end with what has
+// changed.
+fn refusal_with_changes(job: Job, start: Start, objections: [Objection]) -> Refusal {
+  Refusal { objections: objections + gate.objections_to_present(start, look_again(job)) }
+}
+
+fn check_unchanged(job: Job, start: Start) {
+  refuse_if_any(gate.objections_to_present(start, look_again(job)))
+}
+
+// A backup takes time, so the last look follows it. If this fails, no backup is left.
+fn back_up_and_look_again(job: Job, start: Start) -> Backup? {
+  backup = back_up(job, start) catch e {
+    // A folder that has changed spoils its backup too, but is refused as it would be without one.
+    check_unchanged(job, start)
+    fail e
+  }
+
+  check_unchanged(job, start) catch e {
+    if backup is some(unused) { unused.discard() }
+    fail e
+  }
+
+  backup
 }
 
 fn back_up(job: Job, start: Start) -> Backup? {
@@ -306,9 +331,7 @@ spec fn has_kept_to_limits(job: Job, start: Start) -> Bool {
 }
 
 fn rehearse(job: Job, start: Start) -> Rehearsal {
-  claim if fails CopyRefused { objections } {
-    not objections.is_empty() and launcher.run never called
-  }
+  claim if fails Refusal { objections } { not objections.is_empty() and launcher.run never called }
 
   claim if succeeds {
     last rehearse_on returned rehearsal and identical(result, rehearsal)
@@ -358,8 +381,7 @@ fn rehearse_on(stage: Stage, job: Job, start: Start) -> Rehearsal {
 
   if gate.shared_path(copied, start.folder) is some(path) { fail CopyIsOriginal { path } }
 
-  objections = gate.objections_to_copy(stage.read_program(), start.script)
-  if not objections.is_empty() { fail CopyRefused { objections } }
+  refuse_if_any(gate.objections_to_copy(stage.read_program(), start.script))
 
   // The original is locked during the real run, so a script that minds that has to mind it now.
   _lock = lock(stage.folder)

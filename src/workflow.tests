@@ -3,6 +3,7 @@ import clock { FakeRandom }
 import file_details
 import system { FakeDisk, FakeEnv, FakeLog, FakeStdin, FakeStdout }
 import unix { FakeProcess, FakeStderr, FakeTerminal }
+import ./backups { NoBackup }
 import ./locks { FolderInUse }
 import ./records
 import ./scopes { Scope }
@@ -423,7 +424,7 @@ test "a link in the folder isn't rehearsed if it was pointed elsewhere after the
   file_details.make_symlink("b", job.script)
   start = Start { script, folder: scan.snapshot(job.folder) }
   with Launcher = FakeScript { rehearsal: [], real: [] } {
-    expect rehearse(job, start) fails CopyRefused { objections: [:script_changed] }
+    expect rehearse(job, start) fails Refusal { objections: [:script_changed] }
   }
 }
 
