@@ -63,6 +63,9 @@ pub fn for_folder(script: [u8], arguments: [Text], spellings: Spellings) -> List
 
   in_script = spellings.mentioned_in(script)
   in_arguments = arguments_where(arguments, text => spellings.is_any_mentioned_in(text))
+  prove names_folder(script, arguments, spellings)
+    == not (in_script.is_empty() and in_arguments.is_empty())
+
   in_script.map(path => Finding.script_names_folder(path))
     + in_arguments.map(argument => Finding.argument_names_folder(argument))
 }
