@@ -49,6 +49,30 @@ data Refusal { objections: List<Objection> }
 // What a job has in hand once nothing stands in the way of its real run.
 data Clearance { rehearsed: Changes, backup: Backup? }
 
+// Whether `start` is the latest reading of the job's script and folder.
+spec fn is_read_from(job: Job, start: Start) -> Bool {
+  last scripts.load(job.script) returned script
+    and script == start.script
+    and last scan.snapshot(job.folder) returned found
+    and identical(found, start.folder)
+}
+
+// Whether no way out of a copy was found: neither a link, nor an absolute path that leads into the
+// folder from the root or from the home folder.
+spec fn has_no_way_out(job: Job, start: Start) -> Bool {
+  hazards.is_enclosed(start.folder)
+    and last search.for_spellings(
+      start.script.bytes, job.arguments, job.folder, contents,
+    ) returned spellings
+    and identical(contents, start.folder)
+    and not search.names_folder(start.script.bytes, job.arguments, spellings)
+}
+
+spec fn are_places_checked(job: Job) -> Bool {
+  stages.check_apart_from(job.folder) returned _
+    and if job.backup is some(place) { backups.check_place(place, job.folder) returned _ }
+}
+
 // Whether a rehearsal has passed, and the last look found its starting state unchanged.
 spec fn is_cleared(job: Job) -> Bool {
   last rehearse(_, start) returned rehearsal
@@ -57,81 +81,55 @@ spec fn is_cleared(job: Job) -> Bool {
     and gate.is_unchanged(start, present)
 }
 
+// Whether the last look came after the rehearsal, after any answer, and after all that was printed.
+spec fn has_just_looked() -> Bool {
+  after rehearse returned _ { look_again returned _ }
+    and after question.ask returned _ { look_again returned _ }
+    and after io.write_stdout returned _ { look_again returned _ }
+    and io.write_stdout never failed
+    and io.print_error never called
+}
+
 spec fn has_consent(job: Job) -> Bool { not job.ask or last question.ask returned true }
 
+// Whether a backup of `start` has been made, checked and kept, if and only if one was asked for.
+spec fn is_backed_up_as_asked(job: Job, start: Start, kept: Backup?) -> Bool {
+  if job.backup is some(place) {
+    last backups.make(place, job.folder, saved_state) returned _
+      and identical(saved_state, start.folder)
+      and kept is not none
+      and Backup.discard never called
+  } else {
+    backups.make never called
+  }
+}
+
+// The claims follow a job from its first reading to its outcome, and cover the steps below too.
 pub fn run(job: Job) -> Outcome {
-  // The starting state is a reading of this job's folder and script, made under the folder's lock.
+  // Nothing is read until the folder is locked. A script that's found to go by access or change
+  // times is turned away before the folder is read.
+  claim before scripts.load(_) { lock(job.folder) returned _ }
+  claim before scan.snapshot(_) {
+    lock(job.folder) returned _
+      and last scripts.load(job.script) returned script
+      and search.for_times(script.bytes, job.arguments).is_empty()
+  }
+
+  // The rehearsal is of this job, and of a starting state that's safe to rehearse.
+  claim rehearse.calls.size <= 1
   claim before rehearse(given, start) {
     identical(given, job)
-      and last scripts.load(job.script) returned script
-      and script == start.script
-      and last scan.snapshot(job.folder) returned found
-      and identical(found, start.folder)
+      and are_places_checked(job)
+      and is_read_from(job, start)
+      and has_no_way_out(job, start)
   }
 
-  claim before scripts.load(_) { lock(job.folder) returned _ }
-  claim before scan.snapshot(_) { lock(job.folder) returned _ }
-  claim before rehearse(_, _) { stages.check_apart_from(job.folder) returned _ }
-  claim before rehearse(_, start) { hazards.is_enclosed(start.folder) }
-
-  // Neither the script nor an argument spells out an absolute path that leads into the folder,
-  // whether from the root or from the home folder.
-  claim before rehearse(_, start) {
-    last search.for_spellings(
-      start.script.bytes, job.arguments, job.folder, contents,
-    ) returned spellings
-      and identical(contents, start.folder)
-      and not search.names_folder(start.script.bytes, job.arguments, spellings)
-  }
-
-  // A script that's found to go by access or change times is turned away before the folder is read,
-  // and so gets no run.
-  claim before scan.snapshot(_) {
-    last scripts.load(job.script) returned script
-      and search.for_times(script.bytes, job.arguments).is_empty()
-  }
-
-  claim before launcher.run(_, _, _) {
-    last scripts.load(job.script) returned script
-      and search.for_times(script.bytes, job.arguments).is_empty()
-  }
-
-  // No run, rehearsed or real, has two dots in its arguments or in the script as it was last read.
-  claim before launcher.run(_, arguments, _) {
-    last scripts.load returned script and search.has_no_dots(script.bytes, arguments)
-  }
-
-  // The rehearsal passed, and a look that was taken after it found its starting state unchanged.
-  claim before run_for_real(given, start, rehearsed, _) {
-    not job.rehearse_only
-      and identical(given, job)
-      and last rehearse(_, start) returned rehearsal
-      and identical(rehearsed, rehearsal.run.changes)
-      and gate.has_passed(rehearsal, job.limits)
-      and last look_again returned present
-      and gate.is_unchanged(start, present)
-      and after rehearse returned _ { look_again returned _ }
-  }
-
-  // If a backup was asked for, one of that starting state has been made and checked, and is kept.
-  claim before run_for_real(_, start, _, kept) {
-    if job.backup is some(place) {
-      last backups.make(place, job.folder, saved_state) returned _
-        and identical(saved_state, start.folder)
-        and kept is not none
-        and Backup.discard never called
-    } else {
-      backups.make never called
-    }
-  }
-
-  // Its place is checked before anything is rehearsed, and it's only left for a real run.
-  claim before rehearse(_, _) {
-    if job.backup is some(place) { backups.check_place(place, job.folder) returned _ }
-  }
-
-  claim if run_for_real never called {
-    after backups.make returned _ { Backup.discard called }
+  // However it ends, it's followed by a look at the original, which it may have reached.
+  claim before look_again(given) { identical(given, job) }
+  claim if fails {
+    after launcher.run returned _ { warn_of_changes(job.folder, _) called }
+  } else if run_for_real never called {
+    after launcher.run returned _ { look_again returned _ }
   }
 
   // The question is only asked if the job says so, once, about a rehearsal that's cleared and whose
@@ -146,29 +144,39 @@ pub fn run(job: Job) -> Outcome {
       and io.write_stdout(text.bytes) returned _
   }
 
-  // Without its yes there's no backup and no real run. Nor does a yes cover a change during the
-  // wait.
+  // A backup waits for the answer, and is only left for a real run.
   claim before backups.make(_, _, _) { has_consent(job) }
-  claim before run_for_real(_, _, _, _) {
-    has_consent(job) and after question.ask returned _ { look_again returned _ }
+  claim if run_for_real never called {
+    after backups.make returned _ { Backup.discard called }
   }
 
-  // The last look is at this job, and no print comes between it and the real run.
-  claim before look_again(given) { identical(given, job) }
-  claim before io.write_stdout(_) { job.ask or look_again never called }
-  claim before run_for_real(_, _, _, _) {
-    io.write_stdout never failed and after io.write_stdout returned _ { look_again returned _ }
+  // This is all that has to hold when the real run starts.
+  claim run_for_real.calls.size <= 1
+  claim before run_for_real(given, start, rehearsed, kept) {
+    identical(given, job)
+      and not job.rehearse_only
+      and last rehearse(_, start) returned rehearsal
+      and identical(rehearsed, rehearsal.run.changes)
+      and is_cleared(job)
+      and has_consent(job)
+      and is_backed_up_as_asked(job, start, kept)
+      and has_just_looked()
   }
 
-  claim before run_for_real(_, _, _, _) { io.print_error never called }
-  claim never uses Stdout except [io.write_stdout, Launcher]
+  // Both runs get the job's arguments, and start the script under the name that the job gives it.
+  claim before launcher.run(program, arguments, _) {
+    arguments == job.arguments and program.ends_with("/{snapshots.name_of(job.script.display())}")
+  }
 
-  // Both runs get the job's arguments.
-  claim before launcher.run(_, arguments, _) { arguments == job.arguments }
+  // Neither has two dots, or goes by a time that a rehearsal can't keep, in its arguments or in the
+  // script as it was last read.
+  claim before launcher.run(_, arguments, _) {
+    last scripts.load returned script and search.has_no_dots(script.bytes, arguments)
+  }
 
-  // Both runs start the script under the name that the job gives it.
-  claim before launcher.run(program, _, _) {
-    program.ends_with("/{snapshots.name_of(job.script.display())}")
+  claim before launcher.run(_, _, _) {
+    last scripts.load(job.script) returned script
+      and search.for_times(script.bytes, job.arguments).is_empty()
   }
 
   // The rehearsal is one run, in a copy. The only other is of the script that was last read, in the
@@ -190,22 +198,13 @@ pub fn run(job: Job) -> Outcome {
     }
   }
 
-  claim rehearse.calls.size <= 1
-  claim run_for_real.calls.size <= 1
+  // Nothing is started or printed in a way that the claims above wouldn't see.
   claim never uses Launcher except [rehearse, run_for_real]
   claim never uses Launcher except [launcher.run]
+  claim never uses Stdout except [io.write_stdout, Launcher]
 
   // Whoever is told that the real run wasn't started can rely on it.
   claim if fails or result is :refused(_) | :only_rehearsed { run_for_real never called }
-
-  // However it ends, a rehearsal is followed by a look at the original, which it may have reached.
-  claim if succeeds and run_for_real never called {
-    after launcher.run returned _ { look_again returned _ }
-  }
-
-  claim if fails {
-    after launcher.run returned _ { warn_of_changes(job.folder, _) called }
-  }
 
   // A rehearsal alone is only told OK if the real run could have followed it.
   claim if succeeds and result is :only_rehearsed { job.rehearse_only and is_cleared(job) }
