@@ -1,11 +1,14 @@
-// Copies a folder with all that a script could notice: modes, owners, times, attributes and links.
+// Copies a folder or a script, with all that a script could notice: modes, owners, times,
+// attributes and links.
 import file_details
 import io
 import system
 import ./scan
-import ./snapshots { Attribute, Entry, FileId, Snapshot, path_of }
+import ./scripts { Place, Script }
+import ./snapshots { Attribute, Details, Entry, FileId, Snapshot, name_of, path_of }
 
-const access_lists: List<Text> = ["system.posix_acl_access", "system.posix_acl_default"]
+const access_lists: List<Text> = [snapshots.access_list_name, snapshots.default_access_list_name]
+const owner_read_and_run = 0o500
 
 // Only a version number. Linux removes an access list that's set to this.
 const empty_access_list: [u8; 4] = [2, 0, 0, 0]
@@ -63,7 +66,7 @@ pub fn copy_link(to: io.Folder, name: Str, target: Str, path: Str, entry: Entry)
 }
 
 // The target is kept byte for byte, which `file_details.make_symlink_below` wouldn't do for a/../b.
-pub fn make_link(parent: io.Folder, name: Str, target: Str) {
+fn make_link(parent: io.Folder, name: Str, target: Str) {
   (target_bytes, name_bytes) = (system.raw_name_bytes(target), system.raw_name_bytes(name))
   if FileControl.any_link_in(target_bytes, parent.handle, name_bytes) is :failed(reason) {
     fail parent.error(name, reason)
@@ -107,6 +110,46 @@ fn set_owner(opened: any file_details.Opened, name: Str, path: Str, entry: Entry
   ) catch io.Error { reason: :denied, .. } {
     fail OwnerNotKept { path }
   }
+}
+
+// Unlike a folder's copy, this one does without an owner or an access list that it can't have,
+// since anyone may run someone else's script. The mode comes last, as either of those changes it.
+pub fn copy_script(to: io.Folder, script: Script) {
+  (name, details) = (name_of(script.file.path), script.file.details)
+  to.save_new(name, script.bytes, mode: 0o700, durable: false)
+  if script.access_list is some(list) {
+    file = to.open_to_write(name)
+    if FileControl.set_attribute(file.handle, snapshots.access_list_name, list) is :failed(reason) {
+      if reason is not :unsupported | :invalid { fail file.error(reason) }
+    }
+
+    file.close()
+  }
+
+  // If the copy has become ours, its owner's permissions are the ones that have to let it run.
+  is_ours = not try_to_keep_owner(to, name, details)
+  mode = if is_ours { details.mode | owner_read_and_run } else { details.mode }
+  file_details.set_metadata(to, name, mode: mode, modified: details.modified)
+}
+
+// Copies the link that a script was named by, and points the copy at `target`.
+pub fn copy_link_to_script(to: io.Folder, link: Place, target: Str) {
+  name = name_of(link.path)
+  make_link(to, name, target)
+  _ = try_to_keep_owner(to, name, link.details)
+  file_details.set_metadata(to, name, modified: link.details.modified)
+}
+
+// Sets the group and the user, as far as that's allowed. Returns whether the user was set.
+fn try_to_keep_owner(to: io.Folder, name: Str, details: Details) -> Bool {
+  _ = is_allowed(() => file_details.set_metadata(to, name, group: details.group))
+  is_allowed(() => file_details.set_metadata(to, name, user: details.user))
+}
+
+// An ID that a container doesn't know is invalid there.
+fn is_allowed(set_id: fn() fails io.Error) -> Bool {
+  set_id() catch io.Error { reason: :denied | :invalid, .. } { return false }
+  true
 }
 
 // Makes all that's below `top` durable. A link can't be synced by itself, so its owner and time are

@@ -52,3 +52,19 @@ test "a full disk is a failure" {
   Fs.free_bytes = 10
   expect copy_data() fails io.Error { reason: :full, .. }
 }
+
+test "someone else's script is copied with its mode, and with what more it takes to run it" {
+  (mode, mode_of_copy) = each((0o755, 0o755), (0o555, 0o555), (0o050, 0o550), (0o205, 0o705))
+  file_details.chmod("data/a", 0o755)
+  var script = scripts.load("data/a")
+  modified = FileTime.from_seconds(5, 6)
+  script.file.details = Details { ..script.file.details, mode, user: 7, group: 8, modified }
+  for _ in 0..2 {
+    FileControl.chown_in.answer_next(:failed(each(:denied, :invalid)))
+  }
+
+  bin = io.Folder.open_or_create("copy")
+  copy_script(bin, script)
+  copied = file_details.metadata_in(bin, "a")
+  expect copied?.mode == mode_of_copy and copied?.modified == modified
+}

@@ -1,27 +1,26 @@
 import system { FileTime }
 import ./samples { entry, file, tree }
 import ./scopes { Scope }
-import ./scripts { Details }
-import ./snapshots { FileId }
+import ./scripts { Place }
+import ./snapshots { Details, FileId }
 
 fn stamp(inode: Int) -> Stamp {
   Stamp { id: FileId { device: 1, inode }, hard_links: 1, changed: FileTime.from_seconds(0) }
 }
 
 fn start_with(script: Str) -> Start {
-  details = Details { mode: 0o755, user: 1, group: 1, modified: FileTime.from_seconds(0) }
+  details = Details {
+    stamp: stamp(2),
+    mode: 0o755,
+    user: 1,
+    group: 1,
+    modified: FileTime.from_seconds(0),
+  }
+
+  place = Place { path: "/bin/tidy", details }
   Start {
     folder: Snapshot { entries: tree([("a", file("a"))]), stamps: Map.of_pairs([("a", stamp(1))]) },
-    script: Script {
-      location: "/bin/tidy",
-      location_stamp: stamp(2),
-      location_details: details,
-      target: "/bin/tidy",
-      target_stamp: stamp(2),
-      target_details: details,
-      access_list: none,
-      bytes: copy script.bytes,
-    },
+    script: Script { named: place, file: place, access_list: none, bytes: copy script.bytes },
   }
 }
 

@@ -4,7 +4,9 @@ import io
 import sha256 { Sha256 }
 import system
 import unix { Metadata }
-import ./snapshots { Attribute, Contents, Digest, Entry, FileId, Snapshot, Stamp, State, path_of }
+import ./snapshots {
+  Attribute, Contents, Details, Digest, Entry, FileId, Snapshot, Stamp, State, path_of,
+}
 
 // The system labels a file by where it is, so a copy's label would never match.
 const selinux_label = "security.selinux"
@@ -39,6 +41,16 @@ pub fn entry_in(top: io.Folder, path: Str) -> Entry? {
 pub fn stamp_of(metadata: Metadata) -> Stamp {
   id = FileId { device: metadata.device, inode: metadata.inode }
   Stamp { id, hard_links: metadata.links, changed: metadata.changed }
+}
+
+pub fn details_of(metadata: Metadata) -> Details {
+  Details {
+    stamp: stamp_of(metadata),
+    mode: metadata.mode,
+    user: metadata.user,
+    group: metadata.group,
+    modified: metadata.modified,
+  }
 }
 
 // Calls `visit` with the folder that holds an entry, its name there, its path and its metadata.

@@ -1,36 +1,31 @@
 // The maintenance script, as it was at one moment.
 import file_details
 import io
-import system { FileTime }
-import unix { Metadata }
+import system
 import ./scan
-import ./snapshots { Stamp, name_of }
+import ./snapshots { Details, access_list_name, name_of }
 
 // Linux follows no more links than this in one path.
 const max_links = 40
 
-pub const access_list_name = "system.posix_acl_access"
+// A file or a link, at its absolute path.
+pub data Place { path: Text, details: Details }
 
-// What a script can find out about its own file, or about the link that it was named by.
-pub data Details { mode: Int, user: Int, group: Int, modified: FileTime }
-
-// `location` and `target` are absolute, and differ only if the script was named by a link.
+// `named` and `file` have the same path, unless the script was named by a link.
 pub data Script {
-  location: Text,  // What's started. It ends in the name that the user gave.
-  location_stamp: Stamp,
-  location_details: Details,
-  target: Text,  // The file that it leads to, with all links resolved.
-  target_stamp: Stamp,
-  target_details: Details,
+  named: Place,  // What's started. Its path ends in the name that the user gave.
+  file: Place,   // What that leads to, with all links resolved.
   access_list: List<u8>?,
   bytes: List<u8>,
 }
+
+pub fn Script.is_named_by_link(self) -> Bool { @named.path != @file.path }
 
 // The script was named by a link that leads somewhere else for each process, as /dev/stdin does.
 pub data LinkThroughSelf {}
 
 pub fn load(path: Path) -> Script {
-  claim if succeeds { result.location.ends_with("/{name_of(path.display())}") }
+  claim if succeeds { result.named.path.ends_with("/{name_of(path.display())}") }
 
   file = file_details.open_regular_file(path)
   if FileInfo.check_access(path, :execute) is :failed(reason) {
@@ -43,22 +38,15 @@ pub fn load(path: Path) -> Script {
   if location != target and leads_through_self(location, max_links) { fail LinkThroughSelf {} }
   bytes = file.read_all()
 
-  // This comes last, so that it shows a link that was pointed elsewhere during the read.
+  // This comes last, so that it shows an edit during the read, or a link that was pointed
+  // elsewhere.
   named = file_details.metadata(path, follow: false) else fail io.error(path, :missing)
   Script {
-    location,
-    location_stamp: scan.stamp_of(named),
-    location_details: details_of(named),
-    target,
-    target_stamp: scan.stamp_of(opened),
-    target_details: details_of(opened),
+    named: Place { path: location, details: scan.details_of(named) },
+    file: Place { path: target, details: scan.details_of(opened) },
     access_list,
     bytes,
   }
-}
-
-fn details_of(found: Metadata) -> Details {
-  Details { mode: found.mode, user: found.user, group: found.group, modified: found.modified }
 }
 
 fn access_list_of(file: io.File) -> List<u8>? {

@@ -8,6 +8,6 @@ test "a script has to be an executable file" with Fs, Disk, FileInfo, FileContro
   file_details.chmod("bin/tidy", 0o755)
   file_details.make_symlink("bin/tidy", "shortcut")
   script = load("shortcut")
-  expect script.location == "/here/shortcut"
-  expect script.target == "/here/bin/tidy" and script.bytes == "#!/bin/sh"
+  expect script.named.path == "/here/shortcut"
+  expect script.file.path == "/here/bin/tidy" and script.bytes == "#!/bin/sh"
 }

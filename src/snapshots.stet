@@ -13,6 +13,9 @@ pub type Contents =
 // An extended attribute. Linux keeps access lists in these.
 pub data Attribute { name: Text, value: List<u8> }
 
+pub const access_list_name = "system.posix_acl_access"
+pub const default_access_list_name = "system.posix_acl_default"
+
 // All that two runs of a script should agree on about a path. It has no times, since the runs
 // happen at different ones.
 pub data State {
@@ -34,6 +37,10 @@ pub data FileId { device: Int, inode: Int }
 
 // What a copy can't keep. The kernel sets `changed` at every change, and nobody can put it back.
 pub data Stamp { id: FileId, hard_links: Int, changed: FileTime }
+
+// What can be learned of a path without reading it. Any change moves the stamp, unless it comes in
+// the same tick of the clock.
+pub data Details { stamp: Stamp, mode: Int, user: Int, group: Int, modified: FileTime }
 
 // Both maps have the same paths, with each folder before what's in it.
 pub data Snapshot { entries: Entries = Map(), stamps: Map<Text, Stamp> = Map() }

@@ -11,25 +11,19 @@ import ./copying
 import ./differences
 import ./removing
 import ./scan
-import ./scripts { Details, Script }
-import ./snapshots { Snapshot, Stamp, name_of }
-
-// What shows that a path beside the copy has changed. Any change moves the stamp, unless it comes
-// in the same tick of the clock.
-data Marks { stamp: Stamp, modified: FileTime, mode: Int, owner: (Int, Int) }
+import ./scripts { Script }
+import ./snapshots { Details, Snapshot }
 
 pub type Stage {
   root: Path,
   below_root: Text,  // Where the folder's copy is.
-  surroundings: Map<Text, Marks>,
+  surroundings: Map<Text, Details>,
   pub readonly folder: Path,
   pub readonly program: Text,
 }
   claim identical(some(@folder), @root.inside(@below_root))
 
 pub data TempFolderInside {}
-
-const owner_read_and_run = 0o500
 
 // A stage that was inside the folder would be a change to it, and a part of its own copy.
 pub fn check_apart_from(original: Path) {
@@ -76,71 +70,25 @@ fn set_up(root: Path, original: Path, snapshot: Snapshot, script: Script) -> Sta
   copying.copy_folder(io.Folder.open_to_read(original), top.subfolder(below_root), snapshot)
 
   // What's in the folder has been copied with it.
-  if not script.target.starts_with("/{below_root}/") {
-    copy_script(make_parent(root, script.target), script)
+  if not script.file.path.starts_with("/{below_root}/") {
+    copying.copy_script(make_parent(root, script.file.path), script)
   }
 
   // This link is absolute, so that its text leads to the stage from any working folder.
   real_root = io.real_path(root)
-  if script.location != script.target and not script.location.starts_with("/{below_root}/") {
-    (parent, name) = (make_parent(root, script.location), name_of(script.location))
-    copying.make_link(parent, name, "{real_root}{script.target}")
-    _ = try_to_keep_owner(parent, name, script.location_details)
+  if script.is_named_by_link() and not script.named.path.starts_with("/{below_root}/") {
+    parent = make_parent(root, script.named.path)
+    copying.copy_link_to_script(parent, script.named, "{real_root}{script.file.path}")
   }
 
-  // With old times, even a change in this tick of the clock shows. The script may go by its own.
-  for path, _ in surroundings_of(top, below_root) {
-    modified = if "/{path}" == script.target {
-      script.target_details.modified
-    } else if "/{path}" == script.location {
-      script.location_details.modified
-    } else {
-      FileTime.from_seconds(0)
-    }
-
-    file_details.set_metadata(top, path, modified: modified)
-  }
-
+  backdate_folders_around(top, below_root)
   Stage {
     root,
     folder: root.inside(below_root) else panic("a real path other than / has only plain names"),
-    program: "{real_root}{script.location}",
+    program: "{real_root}{script.named.path}",
     surroundings: surroundings_of(top, below_root),
     below_root,
   }
-}
-
-// Unlike the folder's copy, this one does without an owner or an access list that it can't have,
-// since anyone may run someone else's script. The mode comes last, as either of those changes it.
-fn copy_script(parent: io.Folder, script: Script) {
-  name = name_of(script.target)
-  parent.save_new(name, script.bytes, mode: 0o700, durable: false)
-  if script.access_list is some(list) {
-    file = parent.open_to_write(name)
-    if FileControl.set_attribute(file.handle, scripts.access_list_name, list) is :failed(reason) {
-      if reason is not :unsupported | :invalid { fail file.error(reason) }
-    }
-
-    file.close()
-  }
-
-  // If the copy has become ours, its owner's permissions are the ones that have to let it run.
-  details = script.target_details
-  is_ours = not try_to_keep_owner(parent, name, details)
-  mode = if is_ours { details.mode | owner_read_and_run } else { details.mode }
-  file_details.set_metadata(parent, name, mode: mode)
-}
-
-// Sets the group and the user, as far as that's allowed. Returns whether the user was set.
-fn try_to_keep_owner(parent: io.Folder, name: Str, details: Details) -> Bool {
-  _ = is_allowed(() => file_details.set_metadata(parent, name, group: details.group))
-  is_allowed(() => file_details.set_metadata(parent, name, user: details.user))
-}
-
-// An ID that a container doesn't know is invalid there.
-fn is_allowed(set_id: fn() fails io.Error) -> Bool {
-  set_id() catch io.Error { reason: :denied | :invalid, .. } { return false }
-  true
 }
 
 // Makes the folder on the stage that's to hold the copy of an absolute path.
@@ -154,18 +102,24 @@ fn make_parent(root: Path, path: Str) -> io.Folder {
 // Reads through any link, as starting the program will.
 pub fn Stage.read_program(self) -> List<u8> { io.read(system.any_path(@program)) }
 
-// Returns all that's on the stage, apart from the folder's copy.
-fn surroundings_of(top: io.Folder, below_root: Str) -> Map<Text, Marks> {
-  paths = top.walk("", below => below != below_root).map(entry => entry.name)
-  var found = Map<Text, Marks>()
-  for path in [""] + paths.filter(name => name != below_root) {
+// Returns all that's below the top of the stage, apart from the folder's copy.
+fn entries_around(top: io.Folder, below_root: Str) -> List<io.Entry> {
+  top.walk("", below => below != below_root).filter(entry => entry.name != below_root)
+}
+
+// With an old time, a folder shows even a change that comes in this tick of the clock.
+fn backdate_folders_around(top: io.Folder, below_root: Str) {
+  folders = entries_around(top, below_root).filter(entry => entry.stat.kind is :folder)
+  for path in [""] + folders.map(entry => entry.name) {
+    file_details.set_metadata(top, path, modified: FileTime.from_seconds(0))
+  }
+}
+
+fn surroundings_of(top: io.Folder, below_root: Str) -> Map<Text, Details> {
+  var found = Map<Text, Details>()
+  for path in [""] + entries_around(top, below_root).map(entry => entry.name) {
     metadata = file_details.metadata_in(top, path) else fail top.error(path, :missing)
-    found[path] = Marks {
-      stamp: scan.stamp_of(metadata),
-      modified: metadata.modified,
-      mode: metadata.mode,
-      owner: (metadata.user, metadata.group),
-    }
+    found[path] = scan.details_of(metadata)
   }
 
   found

@@ -49,20 +49,6 @@ test "a link to the script keeps its name, and leads to the script's copy" {
   })
 }
 
-test "someone else's script is copied with its mode, and with what more it takes to run it" {
-  (mode, mode_of_copy) = each((0o755, 0o755), (0o555, 0o555), (0o050, 0o550), (0o205, 0o705))
-  file_details.chmod("bin/tidy.sh", 0o755)
-  found = scripts.load("bin/tidy.sh")
-  details = Details { mode, user: 7, group: 8, modified: FileTime.from_seconds(5, 6) }
-  for _ in 0..2 {
-    FileControl.chown_in.answer_next(:failed(each(:denied, :invalid)))
-  }
-
-  bin = io.Folder.open_or_create("copy")
-  copy_script(bin, Script { ..found, target_details: details })
-  expect file_details.metadata_in(bin, "tidy.sh")?.mode == mode_of_copy
-}
-
 test "a change beside the copy is a stray, even if it's taken back" {
   on_stage("bin/tidy.sh", stage => {
     io.save("{stage.root}/here/data/new", "")

@@ -184,7 +184,7 @@ pub fn run(job: Job) -> Outcome {
   claim before launcher.run(program, _, folder) {
     if rehearse returned _ {
       last scripts.load(job.script) returned script
-        and program == script.location
+        and program == script.named.path
         and folder == job.folder
     } else {
       launcher.run never called
@@ -474,7 +474,7 @@ fn run_for_real(job: Job, start: Start, rehearsed: Changes, backup: Backup?) -> 
     last conclude returned outcome and identical(result, outcome)
   }
 
-  ending = launcher.run(start.script.location, job.arguments, job.folder)
+  ending = launcher.run(start.script.named.path, job.arguments, job.folder)
   script_ended = FileTime.from_nanos(Process.read_clock(:wall))
 
   // After Ctrl-C, it matters most to know how far the script got.
