@@ -9,7 +9,7 @@ import ./signals { Interrupts }
 const leftover_grace = 2s
 
 // How long an interrupted script has to clean up.
-const stop_grace = 10s
+const cleanup_grace = 10s
 
 // How often a running script is looked after. Its end and a signal are seen at once.
 const tick = 50ms
@@ -53,14 +53,14 @@ pub Processes is Launcher {
     }
 
     claim exec.start.calls.size == 1 or (exec.start never called and result is :ended(:interrupted))
-    claim (result is :ended(:succeeded)) == (watch returned :succeeded)
+    claim (result is :ended(:succeeded)) == (see_to_end returned :succeeded)
 
     // The script gets no input, since two runs couldn't both read it.
     options = exec.Start {
       output: :inherit,
       error: :inherit,
       folder: folder.any_links(),
-      group: :tree(forever),             // `watch` decides how long its processes have.
+      group: :tree(forever),             // `see_to_end` decides how long its processes have.
       settings: [exec.unset("OLDPWD")],  // Or `cd -` could lead from the copy to the original.
     }
 
@@ -70,7 +70,7 @@ pub Processes is Launcher {
     command = exec.any_program(program, arguments)
     var key = SuspendKey.open()
     ending: Ending = match tasks.uncanceled(forever, () => exec.start(command, options)) {
-      :started(child) => watch(child, @interrupts, edit key)
+      :started(child) => see_to_end(child, @interrupts, edit key)
       :not_runnable => :broke("{exec.FailureCause.not_runnable}")
       :failed(reason) => :broke("{reason}")
     }
@@ -80,43 +80,46 @@ pub Processes is Launcher {
   }
 }
 
-// `deadline` is when whatever is left of the script will be killed.
+// `forced_ending` is set once the script has been told to end, and is then reported in place of its
+// exit code. `deadline` is when whatever is left of it will be killed.
 type Watch {
   child: read exec.Child,
-  stopped_as: Ending? = none,
+  forced_ending: Ending? = none,
   deadline: MonotonicTime? = none,
   was_killed: Bool = false,
 }
 
 // Returns once the script and every process that it started have ended.
-fn watch(child: exec.Child, interrupts: Interrupts, edit key: SuspendKey) -> Ending {
-  // It has succeeded if, and only if, it exited with 0 and nothing had to be stopped or killed.
+fn see_to_end(child: exec.Child, interrupts: Interrupts, edit key: SuspendKey) -> Ending {
+  // It has succeeded if, and only if, it exited with 0 and none of it had to be ended.
   claim (result is :succeeded) == (last Exec.wait returned :exited(0) and Exec.signal never called)
 
-  var script = Watch { child }
+  var watch = Watch { child }
   loop {
-    invariant (Exec.signal never called) == (script.stopped_as is none and not script.was_killed)
+    invariant (Exec.signal never called) == (watch.forced_ending is none and not watch.was_killed)
 
     (status, is_key_pressed) =
       for_a_tick(() => tasks.race(() => Exec.wait(child), () => key.wait()))
-    if interrupts.received() is some(signal) { script.stop(signal, :interrupted) }
+    if interrupts.received() is some(signal) { watch.tell_to_end(signal, :interrupted) }
 
     match status {
-      :exited(0) => return script.stopped_as
-        else if script.was_killed { :left_processes } else { :succeeded }
-      :exited(code) => return script.stopped_as else :exited(code)
-      :killed(signal) => return script.stopped_as else :killed(signal)
+      :exited(0) => return watch.forced_ending
+        else if watch.was_killed { :left_processes } else { :succeeded }
+      :exited(code) => return watch.forced_ending else :exited(code)
+      :killed(signal) => return watch.forced_ending else :killed(signal)
       :closed | :malformed => return :broke("its result was lost")
+
+      // The system stops a script that tries to use the terminal, and it would stay so for good.
       :stopped(signal) if SignalKind.of_number(signal) is some(:ttin | :ttou) =>
-        script.stop(:term, :broke("{exec.FailureCause.needs_terminal}"))
+        watch.tell_to_end(:term, :broke("{exec.FailureCause.needs_terminal}"))
       :stopped(_) | :timed_out | :canceled => {}
     }
 
     if is_key_pressed {
-      tasks.uncanceled(forever, () => script.pause(interrupts, edit key))
+      tasks.uncanceled(forever, () => watch.pause(interrupts, edit key))
     }
 
-    script.keep_deadline()
+    watch.keep_deadline()
   }
 }
 
@@ -126,16 +129,16 @@ fn for_a_tick<T>(wait: fn() -> T) -> T {
 }
 
 // Only the first call counts. A process that's stopped has to be continued to get its signal.
-fn Watch.stop(edit self, signal: SignalKind, ending: Ending) {
-  if @stopped_as is not none { return }
-  _ = Exec.signal(@child, signal, true)
-  _ = Exec.signal(@child, :cont, true)
-  @stopped_as = ending
-  @deadline = Clock.monotonic() + stop_grace
+fn Watch.tell_to_end(edit self, signal: SignalKind, ending: Ending) {
+  if @forced_ending is not none { return }
+  _ = Exec.signal(@child, signal, group: true)
+  _ = Exec.signal(@child, :cont, group: true)
+  @forced_ending = ending
+  @deadline = Clock.monotonic() + cleanup_grace
 }
 
 fn Watch.pause(edit self, interrupts: Interrupts, edit key: SuspendKey) {
-  // This program only stops while all of the script has, and the script is always let go again.
+  // This program only stops while all of the script is stopped, and that's always continued.
   claim before SuspendKey.suspend(_) { Pause.begin returned true and Pause.end never called }
   claim Pause.end called
 
@@ -151,7 +154,7 @@ fn Watch.pause(edit self, interrupts: Interrupts, edit key: SuspendKey) {
 
   // After `kill %1`, the signal has to reach each process before it can take another step.
   if interrupts.received() is some(signal) {
-    @stop(signal, :interrupted)
+    @tell_to_end(signal, :interrupted)
     _ = tasks.sleep(tick)
   }
 
@@ -162,7 +165,7 @@ fn Watch.keep_deadline(edit self) {
   if @was_killed or Exec.has_ended(@child) { return }
   if @deadline is some(deadline) {
     if Clock.monotonic() < deadline { return }
-    _ = Exec.signal(@child, :kill, true)
+    _ = Exec.signal(@child, :kill, group: true)
     @was_killed = true
   } else if Machine.process(Exec.pid(@child)) is :failed(:missing) {
     @deadline = Clock.monotonic() + leftover_grace

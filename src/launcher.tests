@@ -16,7 +16,7 @@ with Exec, Scripts = FakeExec.new(),
 
 fn launch(script: Script) -> Ending {
   Exec.register("/bin/tidy", script)
-  signals.with_interrupts(interrupts => {
+  signals.until_interrupted(interrupts => {
     with Launcher = Processes { interrupts } { run("/bin/tidy", ["-x", "a b"], "data") }
   })
 }
@@ -28,7 +28,7 @@ test "only exit code 0 is a success" {
   expect Exec.calls[0] == ["/bin/tidy", "-x", "a b"]
 }
 
-test "a cancel stops the script" {
+test "a cancel ends the script" {
   ending =
     tasks.cancel_when(() => launch(Script { steps: [:sleep(1h)] }), () => { _ = tasks.sleep(1s) })
   expect ending == :interrupted and Exec.signals.has(:term)
@@ -42,14 +42,14 @@ test "the script gets the signal that the program got, and 10 seconds to clean u
   expect Exec.signals == [signal, :cont, :kill] and 11s <= Clock.monotonic() - began < 11.2s
 }
 
-test "a script that asks at the terminal is stopped" {
+test "a script that asks at the terminal is ended" {
   Exec.wait.answer_next(:stopped(each(SignalKind.ttin, SignalKind.ttou).number))
   expect launch(Script { steps: [:sleep(1h)] }) is :broke(reason) and reason.contains("terminal")
 }
 
 test "whenever a signal comes, a script is either never started or gets that signal first" {
   Signals.after(each(1..20) * 1ms, :int)
-  (ending, _) = sockets.until_signal([:int], forever, () => launch(Script { steps: [:sleep(1h)] }))
+  ending = launch(Script { steps: [:sleep(1h)] })
   expect ending == :interrupted and (Exec.calls.is_empty() or Exec.signals.first() == :int)
 }
 

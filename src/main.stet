@@ -2,7 +2,6 @@
 // rehearse FOLDER --undo DIR
 import cli
 import io
-import sockets
 import system
 import tasks
 import ./backups { NoBackup, Unusable }
@@ -160,13 +159,6 @@ fn run_undo(folder: Path, backup: Path) -> u8 {
   undo_exit_code_of(outcome)
 }
 
-// Reporting on work that was cut short takes as long as reading the folder does.
-fn until_signal(work: fn() -> u8) -> u8 {
-  (exit_code, received) = sockets.until_signal(signals.interrupting, forever, work)
-  if received is some(signal) { Signals.exit_with_signal(signal) }
-  exit_code
-}
-
 fn main() -> u8 {
   // The job is what the command line says, with each limit in its own place.
   claim before workflow.run(job) {
@@ -215,7 +207,7 @@ fn main() -> u8 {
     }
 
     folder = options.folder.path()
-    return until_signal(() => run_undo(folder, backup.path()))
+    return signals.until_interrupted(_ => run_undo(folder, backup.path()))
   }
 
   if options.ask and options.rehearse_only {
@@ -250,7 +242,7 @@ fn main() -> u8 {
     backup: options.backup?.path(),
   }
 
-  until_signal(() => signals.with_interrupts(interrupts => {
+  signals.until_interrupted(interrupts => {
     with Launcher = Processes { interrupts } { run(job, options.backup?.text()) }
-  }))
+  })
 }

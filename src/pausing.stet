@@ -1,7 +1,8 @@
 // Pauses a script along with this program, at Ctrl-Z.
 //
 // The terminal only stops this program's process group, and a script's commands may be in any
-// number of others. So they're found through /proc.
+// number of others. So they're found through /proc. Here and in the launcher, to stop a process is
+// to freeze it until it's continued, as SIGSTOP does, and never to end it.
 import io
 import sockets
 import tasks
@@ -14,19 +15,25 @@ const patience = 5s
 // see.
 const time_to_stop = 1s
 
-// While this is open, Ctrl-Z is only noted.
+// While this is open, Ctrl-Z is only noted. `level` is its place among the catchers of signals, as
+// in src/signals.stet, and is none if it's closed or Ctrl-Z couldn't be caught.
 pub type SuspendKey { level: Int? }
 
 pub fn SuspendKey.open() -> SuspendKey { SuspendKey { level: Signals.open_queue([:tstp]) } }
 
 pub fn SuspendKey.close(edit self) {
-  if @level.take() is some(level) { _ = Signals.release(level, false) }
+  if @level.take() is some(level) { _ = Signals.release(level, failed: false) }
 }
 
 // Returns true once it has been pressed, or false if the wait is canceled or runs out of time.
 pub fn SuspendKey.wait(self) -> Bool {
-  level = @level else return tasks.sleep(forever) is :woke
-  Signals.received(level, forever.ms()) is :ok(_)
+  level = @level else {
+    // No press can come. Returning at once would cut short the wait that this one is raced with.
+    _ = tasks.sleep(forever)
+    return false
+  }
+
+  Signals.received(level, ms: forever.ms()) is :ok(_)
 }
 
 // Lets Ctrl-Z have its usual effect, and returns when this program has been continued.
@@ -46,20 +53,20 @@ data Member { pid: Int, parent: Int, start_time: Int, state: u8 }
 
 fn Member.has_ended(self) -> Bool { @state is 'Z' | 'X' }
 
-// `script` leads a process group. `members` are its processes at the last look, parents first.
-pub type Pause { script: Int, members: List<Member> = [], signaled: Set<Int> = Set() }
+// The script leads a process group. `members` are its processes at the last look, parents first.
+pub type Pause { script_pid: Int, members: List<Member> = [], signaled: Set<Int> = Set() }
 
-pub fn Pause.new(script: Int) -> Pause { Pause { script } }
+pub fn Pause.new(script_pid: Int) -> Pause { Pause { script_pid } }
 
 // Stops all that's left of the script. Returns false if nothing is, and fails if any of it may be
 // running still.
 pub fn Pause.begin(edit self) -> Bool {
-  _ = ProcessControl.signal_group(@script, :stop)
+  _ = ProcessControl.signal_group(@script_pid, :stop)
   deadline = Clock.monotonic() + patience
 
   // One look could miss a process that was started during it, so two in a row have to agree.
   loop {
-    last_look = replace(edit @members, living_members(@script, read_processes()))
+    last_look = replace(edit @members, living_members(@script_pid, read_processes()))
     running = @members.filter(member => not @is_at_rest(member))
     if running.is_empty() and last_look == @members { return not @members.is_empty() }
     if Clock.monotonic() > deadline { fail io.Error { path: "its processes", reason: :busy } }
@@ -94,13 +101,13 @@ pub fn Pause.end(self) {
     _ = ProcessControl.signal_exact(member.pid, member.start_time, :cont)
   }
 
-  _ = ProcessControl.signal_group(@script, :cont)
+  _ = ProcessControl.signal_group(@script_pid, :cont)
 }
 
 // The script's parent is the helper that tracks its tree. That adopts every orphan, and keeps the
 // script listed until all of them have ended.
-fn living_members(script: Int, processes: [Member]) -> List<Member> {
-  helper = processes.first_where(process => process.pid == script)?.parent else return []
+fn living_members(script_pid: Int, processes: [Member]) -> List<Member> {
+  helper = processes.first_where(process => process.pid == script_pid)?.parent else return []
   var by_parent = processes.group_by(process => process.parent)
   var members = by_parent.swap_remove(helper) else []
   var at = 0

@@ -52,7 +52,7 @@ pub fn with_stage<T: Owned, E>(
 }
 
 // `io.with_temp_folder` gives up on its removal 5 seconds after a signal. The script alone may take
-// longer than that to stop, and so may removing a large copy.
+// longer than that to end, and so may removing a large copy.
 fn make_root() -> Path {
   name = "rehearse-{uuid.v4(Random.bytes(16))}"
   io.Folder.open_to_edit(io.temp_folder()).make_folders(name, mode: 0o700, durable: false)
