@@ -6,11 +6,12 @@ import system
 import tasks
 import ./copying { OwnerNotKept }
 import ./differences
+import ./links
 import ./records { Record }
 import ./removing
 import ./reversals { Reversal }
 import ./scan
-import ./snapshots { Digest, Entries, Entry, Snapshot, Stamp, name_of }
+import ./snapshots { Digest, Entries, Entry, Snapshot, Stamp, is_folder }
 
 const old_files = "before"
 const record_name = "record"
@@ -53,10 +54,8 @@ pub fn check_place(given: Path, folder: Path) -> Path {
   path = copy given.display().trim_end_chars("/")
   if path.is_empty() { fail NoBackup.exists }
 
-  name = name_of(path)
   {
-    parent = io.real_path(system.any_path("{path.trim_suffix(name)}."))
-    place = system.any_path("{parent.trim_suffix("/")}/{name}")
+    place = system.any_path(links.resolve_all_but_last(path))
     if file_details.metadata(place, follow: false) is not none { fail NoBackup.exists }
     if io.is_within(place, folder) { fail NoBackup.inside_folder }
     place
@@ -75,7 +74,7 @@ pub spec fn is_whole(backup: Backup, start: Snapshot) -> Bool {
     }
 }
 
-fn old_files_in(place: Path) -> Path { "{place}/before" }
+fn old_files_in(place: Path) -> Path { "{place}/{old_files}" }
 
 // Copies `folder` to the new folder `given`. If that fails, nothing is left there.
 pub fn make(given: Path, folder: Path, start: Snapshot) -> Backup {
@@ -150,7 +149,7 @@ fn Backup.trim(self, kept: Set<Text>, start: Entries) {
   for path in reverse start.keys() {
     if not kept.has(path) {
       removing.remove(files, path)
-    } else if start[path].state.contents is :folder {
+    } else if start[path].state.is_folder() {
       file_details.set_metadata(files, path, modified: start[path].modified)
     }
   }
@@ -203,6 +202,6 @@ pub fn open(place: Path, real_folder: Str) -> Saved {
 
 // A folder is put back from the record, so its copy only has to be there.
 fn has_copy(before: Entry?, copied: Entry?) -> Bool {
-  if reversals.is_folder(before) { return reversals.is_folder(copied) }
+  if is_folder(before) { return is_folder(copied) }
   before is none or before == copied
 }

@@ -15,9 +15,9 @@ pub type Changes = Map<Text, Change>
 // Whether the path is a folder wherever it exists, before the run and after it.
 pub fn Change.is_of_folder(self) -> Bool {
   match self {
-    :edited(was, now) => was.contents is :folder and now.contents is :folder
+    :edited(was, now) => was.is_folder() and now.is_folder()
     :added(state) | :deleted(state) | :renamed_to(_, state) | :renamed_from(_, state) =>
-      state.contents is :folder
+      state.is_folder()
   }
 }
 

@@ -30,7 +30,7 @@ fn Copier.fill(edit self, from: io.Folder, to: io.Folder, folder_path: Str) {
     path = path_of(folder_path, name)
     entry = @snapshot.entries.get(path) else fail from.error("", :changed)
     stamp = @snapshot.stamps[path]
-    if entry.state.contents is not :folder and stamp.hard_links > 1 {
+    if not entry.state.is_folder() and stamp.hard_links > 1 {
       first_name = @first_names.get_or_insert(stamp.id, path)
       if first_name != path {
         file_details.make_hard_link_in(@top, first_name, path)

@@ -1,9 +1,7 @@
 // Finds what makes a folder unsafe to rehearse in: a way out of it, or something that can't be
 // copied.
+import ./links
 import ./snapshots { Entries, FileId, Snapshot }
-
-// Linux gives up on a path after following this many links.
-const max_links_followed = 40
 
 pub type Hazard =
   | link_leads_outside(path: Text, target: Text)
@@ -28,7 +26,7 @@ fn destination(entries: Entries, path: Str) -> Destination {
     here.push(name)
     if entries.get(here.join("/")) is some(entry) and entry.state.contents is :link(target) {
       if target.starts_with("/") { return :outside }
-      if links_followed == max_links_followed { return :endless }
+      if links_followed == links.max_followed { return :endless }
       links_followed += 1
       _ = here.pop()
       ahead.append(names_last_first(target))
@@ -59,7 +57,7 @@ fn linked_from_outside(snapshot: Snapshot) -> List<Text> {
 
   snapshot.stamps.filter_map((path, stamp) => {
     // A folder's count is of its subfolders.
-    is_folder = snapshot.entries[path].state.contents is :folder
+    is_folder = snapshot.entries[path].state.is_folder()
     if not is_folder and stamp.hard_links > names[stamp.id] { some(copy path) } else { none }
   })
 }

@@ -16,7 +16,7 @@ pub fn Timeline.is_late(self, path: Str, left: Entries) -> Bool {
   }
 
   entry = left.get(path) else return false
-  if entry.state.contents is not :folder and @has_moved_on(path) { return true }
+  if not entry.state.is_folder() and @has_moved_on(path) { return true }
 
   // What's in a folder keeps its old stamps when that folder is moved in.
   (folders_above(path) + ["", copy path]).any(place => @may_have_arrived_late(place))

@@ -11,9 +11,9 @@ import tasks
 import ./backups { Saved }
 import ./copying { OwnerNotKept }
 import ./removing { allowing_writes }
-import ./reversals { is_folder, is_unchanged }
+import ./reversals { is_unedited }
 import ./scan
-import ./snapshots { Entry, FileId, Snapshot, name_of }
+import ./snapshots { Entry, FileId, Snapshot, is_folder, name_of }
 
 // `now` is the reading of the folder in which nothing was in the way.
 type Restorer { top: read io.Folder, saved: read Saved, now: read Snapshot }
@@ -106,7 +106,7 @@ fn Restorer.before(self, path: Str) -> Entry {
 fn Restorer.check_as_read(self, path: Str) {
   stamp = file_details.metadata_in(@top, path).map(metadata => scan.stamp_of(metadata))
   if stamp == @now.stamps.get(path) { return }
-  if not is_unchanged(@now.entries.get(path), scan.entry_in(@top, path)) {
+  if not is_unedited(@now.entries.get(path), scan.entry_in(@top, path)) {
     fail @top.error(path, :changed)
   }
 }
@@ -192,7 +192,7 @@ fn Restorer.draft_file(self, path: Str, edit first_drafts: Map<FileId, Text>) {
 }
 
 fn Restorer.check_draft(self, path: Str) {
-  if not is_unchanged(@before(path), scan.entry_in(@top, draft_of(@saved, path))) {
+  if not is_unedited(@before(path), scan.entry_in(@top, draft_of(@saved, path))) {
     fail io.Error { path: "{path} (its copy isn't as it was)", reason: :changed }
   }
 }

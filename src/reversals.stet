@@ -1,7 +1,7 @@
 // What it takes to reverse a run.
 import ./changes { Changes, describes }
 import ./late_work { Timeline }
-import ./snapshots { Entries, Entry, folders_above, is_below }
+import ./snapshots { Entries, Entry, folders_above, is_below, is_folder }
 
 // What was at a path before the run, and what the run left there. None means that nothing was.
 // With `is_late`, what's in `left` came after the script had ended, and so isn't the run's to undo.
@@ -67,7 +67,8 @@ pub spec fn are_alike(first: Entry?, second: Entry?) -> Bool {
     and (first?.state.contents is some(:folder) or first?.modified == second?.modified)
 }
 
-pub fn is_unchanged(was: Entry?, now: Entry?) -> Bool {
+// This goes by the entries alone. The gate's last look is stricter, and compares stamps too.
+pub fn is_unedited(was: Entry?, now: Entry?) -> Bool {
   claim result == are_alike(was, now)
 
   entry = was else return now is none
@@ -81,7 +82,7 @@ pub fn not_back(reversal: Reversal, now: Entries) -> List<Text> {
       == (reversal.get(path) is some(sides) and not are_alike(sides.before, now.get(path)))
   }
 
-  reversal.keys().filter(path => not is_unchanged(reversal[path].before, now.get(path))).sorted()
+  reversal.keys().filter(path => not is_unedited(reversal[path].before, now.get(path))).sorted()
 }
 
 // A folder's owner, attributes and mode can't be put back in one step. This says whether a folder
@@ -89,7 +90,7 @@ pub fn not_back(reversal: Reversal, now: Entries) -> List<Text> {
 pub fn Sides.is_part_way(self, now: Entry?) -> Bool {
   (some(before), some(left), some(mixed)) =
     (@before?.state, @left?.state, now?.state) else return false
-  [before, left, mixed].all(state => state.contents is :folder)
+  [before, left, mixed].all(state => state.is_folder())
     and mixed != before
     and mixed != left
     and [before, left].any(side => side.user == mixed.user and side.group == mixed.group)
@@ -160,7 +161,7 @@ fn with_later_work(reversal: Reversal, now: Entries, begun: Set<Text>) -> List<T
   not_back(reversal, now).filter(path => {
     sides = reversal[path]
     if sides.is_late { return true }
-    not is_unchanged(sides.left, now.get(path))
+    not is_unedited(sides.left, now.get(path))
       and not (begun.has(path) and sides.is_part_way(now.get(path)))
   })
 }
@@ -188,7 +189,7 @@ fn needed_folders(reversal: Reversal, now: Entries) -> Set<Text> {
 
   var needed = Set<Text>()
   for path, sides in reversal {
-    if sides.before is not none and not is_unchanged(sides.before, now.get(path)) {
+    if sides.before is not none and not is_unedited(sides.before, now.get(path)) {
       needed.extend(folders_above(path))
     }
   }
@@ -200,5 +201,3 @@ fn needed_folders(reversal: Reversal, now: Entries) -> Set<Text> {
 fn has_to_go(path: Str, reversal: Reversal) -> Bool {
   reversal.get(path) is some(sides) and not is_folder(sides.before)
 }
-
-pub fn is_folder(entry: Entry?) -> Bool { entry?.state.contents is some(:folder) }

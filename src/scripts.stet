@@ -2,11 +2,9 @@
 import file_details
 import io
 import system
+import ./links
 import ./scan
 import ./snapshots { Details, access_list_name, name_of }
-
-// Linux follows no more links than this in one path.
-const max_links = 40
 
 // A file or a link, at its absolute path.
 pub data Place { path: Text, details: Details }
@@ -34,8 +32,13 @@ pub fn load(path: Path) -> Script {
 
   opened = file_details.metadata_of(file)
   access_list = access_list_of(file)
-  (location, target) = (location_of(path), io.real_path(path))
-  if location != target and leads_through_self(location, max_links) { fail LinkThroughSelf {} }
+
+  // A program may go by the name that it's started under, so a link keeps its own.
+  (location, target) = (links.resolve_all_but_last(path.display()), io.real_path(path))
+  if location != target and leads_through_self(location, links.max_followed) {
+    fail LinkThroughSelf {}
+  }
+
   bytes = file.read_all()
 
   // This comes last, so that it shows an edit during the read, or a link that was pointed
@@ -55,14 +58,6 @@ fn access_list_of(file: io.File) -> List<u8>? {
     :failed(:missing | :unsupported) => none
     :failed(reason) => fail file.error(reason)
   }
-}
-
-// Resolves every link in the path but its last name, since a program may go by that.
-fn location_of(path: Path) -> Text {
-  given = path.display()
-  name = name_of(given)
-  parent = io.real_path(system.any_path("{given.trim_suffix(name)}."))
-  "{parent.trim_suffix("/")}/{name}"
 }
 
 // Whether following `place` goes through /proc/self. Only its last name may be a link.

@@ -38,16 +38,21 @@ pub data FileId { device: Int, inode: Int }
 // What a copy can't keep. The kernel sets `changed` at every change, and nobody can put it back.
 pub data Stamp { id: FileId, hard_links: Int, changed: FileTime }
 
-// What can be learned of a path without reading it. Any change moves the stamp, unless it comes in
-// the same tick of the clock.
+// What can be learned of a path without reading it. Two are compared whole to see whether it has
+// changed, since the stamp alone misses a change that comes in the same tick of the clock.
 pub data Details { stamp: Stamp, mode: Int, user: Int, group: Int, modified: FileTime }
 
 // Both maps have the same paths, with each folder before what's in it.
 pub data Snapshot { entries: Entries = Map(), stamps: Map<Text, Stamp> = Map() }
 
+pub fn State.is_folder(self) -> Bool { @contents is :folder }
+
+// Whether anything is there, and it's a folder.
+pub fn is_folder(entry: Entry?) -> Bool { entry is some(found) and found.state.is_folder() }
+
 // A folder's own time moves whenever a name in it does, so it isn't a change in itself.
 pub fn Entry.is_edited_in(self, later: Entry) -> Bool {
-  @state != later.state or (@state.contents is not :folder and @modified != later.modified)
+  @state != later.state or (not @state.is_folder() and @modified != later.modified)
 }
 
 // Returns the last name in a path.
