@@ -1,4 +1,4 @@
-import system { FakeDisk }
+import ./samples { disk_with }
 
 test "a mention of the folder is found wherever it stands" {
   text = each(
@@ -66,13 +66,7 @@ test "a tilde in the folder's own path doesn't hide it" {
   expect mentions("rm '/srv/old ~/data/a'", "/srv/old ~/data", "/home/me")
 }
 
-fn sample_disk() -> FakeDisk {
-  var disk = FakeDisk.new()
-  for path in ["data/logs/a", "data2/a"] { disk.files[path] = path.bytes }
-  disk
-}
-
-with Fs, Disk, FileInfo, FileControl = sample_disk()
+with Fs, Disk, FileInfo, FileControl = disk_with(["data/logs/a", "data2/a"])
 
 test "a path is followed on the disk, as far as its way into the folder" {
   file_details.make_symlink("data/logs", "old logs")

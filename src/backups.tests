@@ -1,14 +1,11 @@
 import clock { FakeRandom }
-import system { FakeDisk, FakeLog }
+import system { FakeLog }
 import ./sample_runs { reversal_since }
+import ./samples { disk_with }
 
-fn sample_disk() -> FakeDisk {
-  var disk = FakeDisk.new()
-  for path in ["data/a", "data/logs/b"] { disk.files[path] = path.bytes }
-  disk
-}
-
-with Fs, Disk, FileInfo, FileControl = sample_disk(), Random = FakeRandom.new(), Log = FakeLog.new()
+with Fs, Disk, FileInfo, FileControl = disk_with(["data/a", "data/logs/b"]),
+  Random = FakeRandom.new(),
+  Log = FakeLog.new()
 
 // Backs data up around a run that deletes logs.
 fn back_up_a_run() -> Reversal {

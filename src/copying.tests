@@ -1,15 +1,10 @@
-import system { FakeDisk, FileTime }
+import system { FileTime }
 import tasks
 import ./hazards
+import ./samples { disk_with }
 import ./scan
 
-fn sample_disk() -> FakeDisk {
-  var disk = FakeDisk.new()
-  for path in ["data/a", "data/logs/b", "data/logs/old/c"] { disk.files[path] = path.bytes }
-  disk
-}
-
-with Fs, Disk, FileInfo, FileControl = sample_disk()
+with Fs, Disk, FileInfo, FileControl = disk_with(["data/a", "data/logs/b", "data/logs/old/c"])
 
 fn copy_data() -> Snapshot {
   _ = tasks.sleep(1s)

@@ -1,8 +1,13 @@
 import clock { FakeRandom }
 import system { FakeLog }
-import ./sample_runs { changes_since, run_with_every_change, sample_disk, set_note, with_backup }
+import ./sample_runs {
+  changes_since, files_before_run, run_with_every_change, set_note, with_backup,
+}
+import ./samples { disk_with }
 
-with Fs, Disk, FileInfo, FileControl = sample_disk(), Random = FakeRandom.new(), Log = FakeLog.new()
+with Fs, Disk, FileInfo, FileControl = disk_with(files_before_run),
+  Random = FakeRandom.new(),
+  Log = FakeLog.new()
 
 // Calls `meanwhile` between reading the folder and putting it back.
 fn restore(meanwhile: fn() fails io.Error) -> List<io.Error> {

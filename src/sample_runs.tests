@@ -1,7 +1,7 @@
 // A run on a fake disk that makes every kind of change, for the tests of an undo.
 import file_details
 import io
-import system { FakeDisk, FileTime }
+import system { FileTime }
 import tasks
 import ./backups
 import ./changes { classify }
@@ -11,14 +11,9 @@ import ./reversals { Reversal }
 import ./scan
 import ./snapshots { Entries, Snapshot }
 
-pub fn sample_disk() -> FakeDisk {
-  var disk = FakeDisk.new()
-  for path in ["data/a", "data/b", "data/same", "data/logs/c", "data/old/d", "data/noted/e"] {
-    disk.files[path] = path.bytes
-  }
-
-  disk
-}
+pub const files_before_run: List<Text> = [
+  "data/a", "data/b", "data/same", "data/logs/c", "data/old/d", "data/noted/e",
+]
 
 // Returns what it takes to reverse all that has been done to data, as if a script had just ended.
 pub fn reversal_since(start: Snapshot) -> Reversal {

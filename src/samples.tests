@@ -1,6 +1,6 @@
-// Entries for the tests of the rules.
+// Entries for the tests of the rules, and disks for the tests that need one.
 import sha256
-import system { FileTime }
+import system { FakeDisk, FileTime }
 import ./snapshots { Contents, Entries, Entry, State }
 
 pub fn entry(contents: Contents, mode: Int = 0o644, time: Int = 0) -> Entry {
@@ -16,6 +16,13 @@ pub fn folder(time: Int = 0) -> Entry { entry(:folder, 0o755, time) }
 
 pub fn tree(pairs: [(Str, Entry)]) -> Entries {
   Map.of(pairs, ((path, found)) => (copy path, found))
+}
+
+// Each file holds its own path.
+pub fn disk_with(paths: [Text]) -> FakeDisk {
+  var disk = FakeDisk.new()
+  for path in paths { disk.files[path] = path.bytes }
+  disk
 }
 
 // There are few of these, so that generated trees often share paths and entries.

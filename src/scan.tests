@@ -1,14 +1,8 @@
-import system { FakeDisk }
 import tasks
 import ./differences
+import ./samples { disk_with }
 
-fn sample_disk() -> FakeDisk {
-  var disk = FakeDisk.new()
-  for path in ["data/a", "data/logs/b", "secret/c"] { disk.files[path] = path.bytes }
-  disk
-}
-
-with Fs, Disk, FileInfo, FileControl = sample_disk()
+with Fs, Disk, FileInfo, FileControl = disk_with(["data/a", "data/logs/b", "secret/c"])
 
 test "a snapshot has every path, and follows no link" {
   file_details.make_symlink("../secret", "data/out")

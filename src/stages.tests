@@ -1,16 +1,11 @@
 import clock { FakeRandom }
-import system { FakeDisk, FakeEnv, FakeLog }
+import system { FakeEnv, FakeLog }
 import unix { FakeProcess }
+import ./samples { disk_with }
 import ./scan
 import ./scripts
 
-fn sample_disk() -> FakeDisk {
-  var disk = FakeDisk.new()
-  for path in ["data/logs/a", "data/own.sh", "bin/tidy.sh"] { disk.files[path] = path.bytes }
-  disk
-}
-
-with Fs, Disk, FileInfo, FileControl = sample_disk(),
+with Fs, Disk, FileInfo, FileControl = disk_with(["data/logs/a", "data/own.sh", "bin/tidy.sh"]),
   Env = FakeEnv { vars: Map(), arguments: [] },
   Process = FakeProcess.new(),
   Random = FakeRandom.new(),

@@ -2,10 +2,11 @@
 import clock { FakeRandom }
 import system { FakeLog, FakeStdout }
 import ./locks { FolderInUse }
-import ./sample_runs { changes_since, run_with_every_change, sample_disk }
+import ./sample_runs { changes_since, files_before_run, run_with_every_change }
+import ./samples { disk_with }
 import ./snapshots { Entries }
 
-with Fs, Disk, FileInfo, FileControl = sample_disk(),
+with Fs, Disk, FileInfo, FileControl = disk_with(files_before_run),
   Random = FakeRandom.new(),
   Log = FakeLog.new(),
   Stdout = FakeStdout {}

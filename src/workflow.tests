@@ -1,11 +1,12 @@
 // These tests have a fake disk, and a fake script that makes the moves that each test lists.
 import clock { FakeRandom }
 import file_details
-import system { FakeDisk, FakeEnv, FakeLog, FakeStdin, FakeStdout }
+import system { FakeEnv, FakeLog, FakeStdin, FakeStdout }
 import unix { FakeProcess, FakeStderr, FakeTerminal }
 import ./backups { NoBackup }
 import ./locks { FolderInUse }
 import ./records
+import ./samples { disk_with }
 import ./scopes { Scope }
 import ./wording
 
@@ -50,13 +51,7 @@ fn play(moves: [Move], path: Path) -> Ending {
   :succeeded
 }
 
-fn sample_disk() -> FakeDisk {
-  var disk = FakeDisk.new()
-  for path in ["data/a", "data/b", "data/logs/c", "tidy.sh"] { disk.files[path] = path.bytes }
-  disk
-}
-
-with Fs, Disk, FileInfo, FileControl = sample_disk(),
+with Fs, Disk, FileInfo, FileControl = disk_with(["data/a", "data/b", "data/logs/c", "tidy.sh"]),
   Env = FakeEnv { vars: Map(), arguments: [] },
   Process = FakeProcess.new(),
   Random = FakeRandom.new(),
