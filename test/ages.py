@@ -8,6 +8,8 @@ import shutil
 import subprocess
 import time
 
+from helpers import rehearse, write_script
+
 DAY = 24 * 60 * 60
 BY_MODIFICATION = ["-mtime +30", "-mtime -30", "-mmin +600", "-newer mark", "-newermt yesterday"]
 BY_ACCESS = ["-atime +30", "-atime -30", "-amin +600", "-anewer mark", "-used -1",
@@ -31,9 +33,7 @@ def access_times():
 
 for test in BY_MODIFICATION + BY_ACCESS + BY_CHANGE:
     line = f"find logs -type f {test} -delete"
-    with open("job", "w") as job:
-        job.write(f"#!/bin/sh\n{line}\n")
-    os.chmod("job", 0o755)
+    write_script("job", f"#!/bin/sh\n{line}\n")
     make_folder()
     subprocess.run(["sh", "-c", line], cwd="data", check=True)
     left_by_script = access_times().keys()
@@ -41,8 +41,7 @@ for test in BY_MODIFICATION + BY_ACCESS + BY_CHANGE:
     for script in [["job"], ["/bin/sh", "--", "-c", line]]:
         make_folder()
         before = access_times()
-        command = [os.environ["PROGRAM"], "--scope=logs", "--max-deletions=4", "data", *script]
-        run = subprocess.run(command, capture_output=True, text=True)
+        run = rehearse("--scope=logs", "--max-deletions=4", "data", *script)
         if test in BY_MODIFICATION:
             assert run.returncode == 0 and access_times().keys() == left_by_script, (line, run)
         else:

@@ -1,14 +1,16 @@
 #!/usr/bin/env python3
 """Tries --ask with real pipes, files, terminals and signals."""
 import os
-import pty
-import select
+import re
 import shutil
 import signal
 import subprocess
 import time
 
-QUESTION = "Go ahead with the real run? Type yes or no.\n"
+from helpers import PROGRAM, QUESTION, Output, Terminal, rehearse
+
+ASKED = QUESTION + "\n"
+ENDS_WITH_QUESTION = re.escape(QUESTION) + r"\r?\n\Z"
 LISTED = """== Rehearsal
 The rehearsal made 0 additions, 0 edits, 0 renames, 1 deletion:
   logs/jan.tmp: deleted file
@@ -24,18 +26,18 @@ os.mkdir("private")
 os.environ["TMPDIR"] = os.path.abspath("private")
 
 
-def fresh_command(*options, body="rm logs/jan.tmp"):
+def fresh_arguments(*options, body="rm logs/jan.tmp"):
     for folder in ["books", "kept"]:
         shutil.rmtree(folder, ignore_errors=True)
     os.makedirs("books/logs")
     for path in ["ledger", "logs/jan.log", "logs/jan.tmp"]:
         with open(f"books/{path}", "w") as file:
             file.write(path)
-    return [os.environ["PROGRAM"], "books", "/bin/sh", "--ask", *options, "--", "-c", body]
+    return ["books", "/bin/sh", "--ask", *options, "--", "-c", body]
 
 
-def expect(command, code, output, **streams):
-    run = subprocess.run(command, capture_output=True, text=True, timeout=60, **streams)
+def expect(arguments, code, output, **streams):
+    run = rehearse(*arguments, timeout=60, **streams)
     assert (run.returncode, run.stdout) == (code, output), run
     return run.stderr
 
@@ -45,48 +47,39 @@ def expect_no_real_run():
     assert not os.path.exists("kept") and not os.listdir("private")
 
 
-def wait_for_question(source):
-    seen = b""
-    while not seen.replace(b"\r", b"").endswith(QUESTION.encode()):
-        assert select.select([source], [], [], 60)[0], seen
-        piece = os.read(source, 4096)
-        assert piece, seen
-        seen += piece
-
-
 def start_and_wait(**streams):
     streams = {"stdin": subprocess.PIPE, "stdout": subprocess.PIPE, "stderr": subprocess.PIPE, **streams}
-    process = subprocess.Popen(fresh_command(*ALLOWED, *BACKUP), text=True, **streams)
-    wait_for_question(process.stdout.fileno())
+    process = subprocess.Popen([PROGRAM, *fresh_arguments(*ALLOWED, *BACKUP)], text=True, **streams)
+    Output(process.stdout.fileno()).expect(ENDS_WITH_QUESTION)
     return process
 
 
-# The ticket's cases.
-expect(fresh_command(*ALLOWED), 0, LISTED + QUESTION + REAL + OK, input="yes\n")
+# Answers from a pipe, and runs that don't get as far as the question.
+expect(fresh_arguments(*ALLOWED), 0, LISTED + ASKED + REAL + OK, input="yes\n")
 assert not os.path.exists("books/logs/jan.tmp")
 kept = "The backup is in kept.\n"
-expect(fresh_command(*ALLOWED, *BACKUP), 0, LISTED + QUESTION + REAL + OK + kept, input=" \tY \r\n")
+expect(fresh_arguments(*ALLOWED, *BACKUP), 0, LISTED + ASKED + REAL + OK + kept, input=" \tY \r\n")
 for options, answer in [(BACKUP, "no\n"), ([], ""), ([], "yes please\nyes\n")]:
-    expect(fresh_command(*ALLOWED, *options), 1, LISTED + QUESTION + NOT_YES, input=answer)
+    expect(fresh_arguments(*ALLOWED, *options), 1, LISTED + ASKED + NOT_YES, input=answer)
     expect_no_real_run()
 
 too_many = REFUSED + "! 1 deletion, but --max-deletions is 0\n"
-expect(fresh_command("--scope", "logs"), 1, LISTED + too_many, input="yes\n")
-no_input = "== Rehearsal\n0\nThe rehearsal changed nothing.\n" + QUESTION + REAL + "0\n" + OK
-expect(fresh_command(body="wc -c"), 0, no_input, input="YeS\nmore\n")
-error = expect(fresh_command(*ALLOWED, "--rehearse-only"), 2, "", input="yes\n")
+expect(fresh_arguments("--scope", "logs"), 1, LISTED + too_many, input="yes\n")
+no_input = "== Rehearsal\n0\nThe rehearsal changed nothing.\n" + ASKED + REAL + "0\n" + OK
+expect(fresh_arguments(body="wc -c"), 0, no_input, input="YeS\nmore\n")
+error = expect(fresh_arguments(*ALLOWED, "--rehearse-only"), 2, "", input="yes\n")
 assert "--ask" in error and "--rehearse-only" in error
 
 # Each run takes one line of a file, however long it is.
 with open("answers", "w") as answers:
     answers.write("yes" + " " * 100_000 + "no\n" + " " * 100_000 + "y")
 with open("answers") as answers:
-    expect(fresh_command(*ALLOWED), 1, LISTED + QUESTION + NOT_YES, stdin=answers)
-    expect(fresh_command(*ALLOWED), 0, LISTED + QUESTION + REAL + OK, stdin=answers)
+    expect(fresh_arguments(*ALLOWED), 1, LISTED + ASKED + NOT_YES, stdin=answers)
+    expect(fresh_arguments(*ALLOWED), 0, LISTED + ASKED + REAL + OK, stdin=answers)
 
 # Neither a folder nor a file that's only open to write can be read.
 for source in [os.open(".", os.O_RDONLY), os.open("answers", os.O_WRONLY)]:
-    error = expect(fresh_command(*ALLOWED, *BACKUP), 2, LISTED + QUESTION, stdin=source)
+    error = expect(fresh_arguments(*ALLOWED, *BACKUP), 2, LISTED + ASKED, stdin=source)
     assert "standard input" in error and "The real run was not started" in error, error
     expect_no_real_run()
 
@@ -110,16 +103,11 @@ for number in [signal.SIGINT, signal.SIGTERM, signal.SIGHUP]:
         expect_no_real_run()
 
 # At a terminal, with Enter, Ctrl-D and Ctrl-C.
-for keys, code in [(b"yes\r", 0), (b"no\r", 1), (b"\x04", 1), (b"y\x03", -signal.SIGINT)]:
-    command = fresh_command(*ALLOWED, *BACKUP)
-    child, terminal = pty.fork()
-    if child == 0:
-        signal.signal(signal.SIGINT, signal.SIG_DFL)
-        signal.alarm(60)
-        os.execv(command[0], command)
-    wait_for_question(terminal)
-    os.write(terminal, keys)
-    assert os.waitstatus_to_exitcode(os.waitpid(child, 0)[1]) == code, keys
+for keys, code in [("yes\r", 0), ("no\r", 1), ("\x04", 1), ("y\x03", -signal.SIGINT)]:
+    terminal = Terminal([PROGRAM, *fresh_arguments(*ALLOWED, *BACKUP)])
+    terminal.expect(ENDS_WITH_QUESTION)
+    terminal.type(keys)
+    assert terminal.exit_code() == code, keys
     if code == 0:
         assert not os.path.exists("books/logs/jan.tmp")
     else:

@@ -3,9 +3,8 @@
 import os
 import signal
 import subprocess
-import time
 
-PROGRAM = os.environ["PROGRAM"]
+from helpers import PROGRAM, rehearse, wait_until
 
 
 def has_open(pid, path):
@@ -25,7 +24,7 @@ def shell(line):
 
 
 def undo():
-    run = subprocess.run([PROGRAM, "books", "--undo", "kept"], capture_output=True, text=True)
+    run = rehearse("books", "--undo", "kept")
     return run.returncode, run.stdout
 
 
@@ -34,9 +33,7 @@ shell("""mkdir -p books/logs books/archive inbox; echo 100 > books/ledger; echo 
 options = ["--scope", ".", "--max-deletions", "1", "--backup", "kept"]
 command = [PROGRAM, "books", "/bin/sh", *options, "--", "-c", "rm logs/jan.tmp"]
 run = subprocess.Popen(command, stdout=subprocess.PIPE, text=True)
-while os.path.exists("books/logs/jan.tmp") or not has_open(run.pid, "books/big"):
-    assert run.poll() is None
-    time.sleep(0.001)
+wait_until(lambda: not os.path.exists("books/logs/jan.tmp") and has_open(run.pid, "books/big"), interval=0.001)
 
 # It's held in the middle of the large file, so the writes come before it reads on.
 run.send_signal(signal.SIGSTOP)

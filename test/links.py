@@ -3,7 +3,8 @@
 import os
 import random
 import re
-import subprocess
+
+from helpers import rehearse, write_script
 
 FOLDERS = ["", "d/", "d/e/"]
 NAMES = ["..", "..", ".", "d", "e", "p", "q"]
@@ -20,9 +21,7 @@ def opens_outside(link, top):
     return os.path.commonpath([place, top]) != top
 
 
-with open("job", "w") as job:
-    job.write("#!/bin/sh\n")
-os.chmod("job", 0o755)
+write_script("job", "#!/bin/sh\n")
 
 rng = random.Random(1)
 verdicts = {True: 0, False: 0}
@@ -37,7 +36,7 @@ for case in range(300):
     for link, target in links.items():
         os.symlink(target, f"{top}/{link}")
 
-    run = subprocess.run([os.environ["PROGRAM"], top, "job"], capture_output=True, text=True)
+    run = rehearse(top, "job")
     refused = set(re.findall(r"^! (\S+) is a link", run.stdout, re.MULTILINE))
     assert run.returncode == (1 if refused else 0), (links, run)
     for link in links:

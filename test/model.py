@@ -2,7 +2,8 @@
 """Runs random scripts on random folders, and compares each report with a plain model's.
 
 The proofs begin from what was read from the disk, and end before the report is worded. This covers
-both ends. The model is written from NOTES.md, and finds a script's changes in a copy made by cp.
+both ends. The model is written from README.md and NOTES.md, and finds a script's changes in a copy
+made by cp.
 """
 import collections
 import os
@@ -10,6 +11,8 @@ import random
 import re
 import stat
 import subprocess
+
+from helpers import rehearse, write_script
 
 FOLDERS = ["d", "d/e", "dd"]
 FILES = ["a", "b", ".h", "d/a", "d/b", "d/e/a", "dd/a"]
@@ -140,9 +143,7 @@ def try_case(rng):
     commands = [random_command(rng) for _ in range(rng.randint(1, 4))]
     only_real = [random_command(rng)] if rng.random() < 0.4 else []
     rehearsal, real = ("; ".join(part + ["true"]) for part in (commands, commands + only_real))
-    with open("job", "w") as job:
-        job.write(f'#!/bin/sh\nif [ "$PWD" = "$ORIGINAL" ]; then {real}; else {rehearsal}; fi\n')
-    os.chmod("job", 0o755)
+    write_script("job", f'#!/bin/sh\nif [ "$PWD" = "$ORIGINAL" ]; then {real}; else {rehearsal}; fi\n')
 
     before, times = read("data"), change_times("data")
     tried = left_by(rehearsal, "rehearsed")
@@ -159,12 +160,7 @@ def try_case(rng):
 
     options = [f"--scope={pattern}" for pattern in scope]
     options += [f"--max-{CLASSES[kind]}={limit}" for kind, limit in limits.items()]
-    run = subprocess.run(
-        [os.environ["PROGRAM"], "data", "job", *options],
-        env={**os.environ, "ORIGINAL": os.path.realpath("data")},
-        capture_output=True,
-        text=True,
-    )
+    run = rehearse("data", "job", *options, env={**os.environ, "ORIGINAL": os.path.realpath("data")})
 
     case = (os.getcwd(), rehearsal, real, options, run.stdout, run.stderr)
     first_half, _, second_half = run.stdout.partition("== Real run")

@@ -9,6 +9,8 @@ import random
 import re
 import subprocess
 
+from helpers import rehearse, write_script
+
 PLACES = ["data", "data/tools", "data2", "bin", "opt/deep/down/bin"]
 NAMES = ["list", "purge", "two words", "-x", os.fsdecode(b"caf\xe9")]
 SCRIPT = """#!/bin/sh
@@ -33,9 +35,7 @@ def try_case(rng):
     for link, target in zip(chain, chain[1:]):
         relative = os.path.relpath(target, os.path.dirname(link))
         os.symlink(relative if is_inside(link) else rng.choice([relative, os.path.abspath(target)]), link)
-    with open(chain[-1], "w") as script:
-        script.write(SCRIPT)
-    os.chmod(chain[-1], 0o755)
+    write_script(chain[-1], SCRIPT)
 
     place, name = os.path.split(chain[0])
     os.symlink(place, "shortcut")
@@ -47,12 +47,8 @@ def try_case(rng):
         (name, place),
     ])
     direct = subprocess.run([os.path.abspath(chain[0])], capture_output=True, check=True).stdout
-    run = subprocess.run(
-        [os.environ["PROGRAM"], "--", os.path.abspath("data"), given],
-        cwd=cwd,
-        env={**os.environ, "TMPDIR": os.path.abspath("private")},
-        capture_output=True,
-    )
+    variables = {**os.environ, "TMPDIR": os.path.abspath("private")}
+    run = rehearse("--", os.path.abspath("data"), given, cwd=cwd, env=variables, text=False)
 
     case = (chain, given, run)
     rehearsal, _, real = run.stdout.partition(b"== Real run")

@@ -9,6 +9,8 @@ import shutil
 import struct
 import subprocess
 
+from helpers import rehearse, write_script
+
 LOOK = """#!/bin/sh
 stat -c '%F %a %u:%g %y' "$0"
 stat -L -c '%F %a %u:%g %y' "$0"
@@ -35,8 +37,7 @@ for _ in range(100):
         os.mkdir(folder)
     file, link = rng.choice([("bin/job", None), ("data/job", None), ("bin/job", "bin/link"),
                              ("data/job", "bin/link"), ("data/job", "data/link")])
-    with open(file, "w") as job:
-        job.write(LOOK)
+    write_script(file, LOOK)
     give_details(rng, file)
     if link:
         os.symlink(os.path.relpath(file, os.path.dirname(link)), link)
@@ -44,5 +45,5 @@ for _ in range(100):
 
     script = link or file
     seen = subprocess.run([script], capture_output=True, text=True, check=True).stdout
-    run = subprocess.run([os.environ["PROGRAM"], "data", script], capture_output=True, text=True)
+    run = rehearse("data", script)
     assert run.returncode == 0 and run.stdout.count(seen) == 2, (file, link, seen, run)

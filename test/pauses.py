@@ -3,44 +3,21 @@
 import itertools
 import multiprocessing
 import os
-import pty
-import re
-import select
 import time
 
-
-def wait_until(is_done):
-    deadline = time.monotonic() + 60
-    while not is_done():
-        assert time.monotonic() < deadline
-        time.sleep(0.01)
+from helpers import Terminal, wait_until, write_script
 
 
-class Shell:
+class Shell(Terminal):
     """An interactive bash in a new folder, which has books/ledger and the script job."""
 
     def __init__(self, name, body):
-        self.place, self.screen = os.path.abspath(name), ""
+        self.place = os.path.abspath(name)
         os.makedirs(f"{name}/books")
         open(f"{name}/books/ledger", "w").close()
-        with open(f"{name}/job", "w") as job:
-            job.write(f"#!/bin/sh\n{body}\n")
-        os.chmod(f"{name}/job", 0o755)
-        self.pid, self.terminal = pty.fork()
-        if self.pid == 0:
-            os.chdir(name)
-            os.environ.update(SIGNS=self.place, HISTFILE="", TERM="dumb")
-            os.execvp("env", ["env", "--default-signal", "bash", "--norc", "-i"])
-
-    def type(self, keys):
-        os.write(self.terminal, keys.encode())
-
-    def expect(self, pattern):
-        while not (found := re.search(pattern, self.screen)):
-            assert select.select([self.terminal], [], [], 60)[0], (self.place, pattern, self.screen)
-            self.screen += os.read(self.terminal, 4096).decode()
-        self.screen = self.screen[found.end():]
-        return found
+        write_script(f"{name}/job", f"#!/bin/sh\n{body}\n")
+        variables = {**os.environ, "SIGNS": self.place, "HISTFILE": "", "TERM": "dumb"}
+        super().__init__(["bash", "--norc", "-i"], cwd=name, env=variables, limit=600)
 
     def has(self, path):
         return os.path.exists(f"{self.place}/{path}")
@@ -66,12 +43,13 @@ class Shell:
     def finish(self, line):
         self.type(f'{line}; echo "code $?."; exit\r')
         code = int(self.expect(r"code (\d+)\.")[1])
-        os.close(self.terminal)
-        os.waitpid(self.pid, 0)
+        self.close()
+        self.exit_code()
         return code
 
 
-shell = Shell("ticket", "echo begun; sleep 2; rm ledger")
+# A deletion that's due during the pause waits for fg.
+shell = Shell("deletion", "echo begun; sleep 2; rm ledger")
 shell.start()
 shell.expect("(?s)Real run.*begun")
 shell.pause()

@@ -8,12 +8,12 @@ import itertools
 import os
 import subprocess
 
+from helpers import write_script
+
 os.makedirs("data")
 os.makedirs("bin/deep")
 for path, word in [("job", "named"), ("data/job", "other")]:
-    with open(path, "w") as job:
-        job.write(f"#!/bin/sh\necho {word}\n")
-    os.chmod(path, 0o755)
+    write_script(path, f"#!/bin/sh\necho {word}\n")
 os.symlink("/proc/self/cwd", "here")
 os.symlink("bin/deep", "down")
 

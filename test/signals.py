@@ -2,45 +2,31 @@
 """Interrupts scripts that have something to clean up."""
 import itertools
 import os
-import pty
 import signal
 import subprocess
 import time
 from concurrent.futures import ThreadPoolExecutor
 
-PROGRAM = os.environ["PROGRAM"]
-
-
-def wait_for_file(path):
-    deadline = time.monotonic() + 60
-    while not os.path.exists(path):
-        assert time.monotonic() < deadline, path
-        time.sleep(0.01)
-
+from helpers import PROGRAM, Terminal, wait_until, write_script
 
 # Ctrl-C at a terminal, during the real run's sleep.
 os.mkdir("books")
 open("books/ledger", "w").close()
-child, terminal = pty.fork()
-if child == 0:
-    signal.signal(signal.SIGINT, signal.SIG_DFL)
-    body = "trap 'mv busy ledger; exit 1' INT; mv ledger busy; sleep 3; mv busy ledger"
-    os.execv(PROGRAM, [PROGRAM, "books", "/bin/sh", "--", "-c", body])
-wait_for_file("books/busy")
+body = "trap 'mv busy ledger; exit 1' INT; mv ledger busy; sleep 3; mv busy ledger"
+terminal = Terminal([PROGRAM, "books", "/bin/sh", "--", "-c", body])
+wait_until(lambda: os.path.exists("books/busy"))
 time.sleep(0.2)
-os.write(terminal, b"\x03")
-assert os.waitstatus_to_exitcode(os.waitpid(child, 0)[1]) == -signal.SIGINT
+terminal.type("\x03")
+assert terminal.exit_code() == -signal.SIGINT
 assert os.listdir("books") == ["ledger"], os.listdir("books")
-assert b"! the real run was interrupted" in os.read(terminal, 4096)
+terminal.expect("! the real run was interrupted")
 
 # This notes the first signal that it gets, once it has taken $1 seconds to clean up.
-with open("worker", "w") as worker:
-    worker.write("""#!/bin/sh
+write_script("worker", """#!/bin/sh
 for name in INT TERM HUP; do trap "trap '' INT TERM HUP; sleep $1; echo $name > $SIGNS/got; exit 0" $name; done
 touch "$SIGNS/ready"
 for _ in $(seq 600); do sleep 0.1; done
 """)
-os.chmod("worker", 0o755)
 
 
 def interrupt(number, is_real, launch, cleanup_seconds):
@@ -53,7 +39,7 @@ def interrupt(number, is_real, launch, cleanup_seconds):
     variables = {**os.environ, "SIGNS": signs, "WORKER": os.path.abspath("worker"), "TMPDIR": f"{signs}/private"}
     command = ["env", "--default-signal", PROGRAM, f"{signs}/books", "/bin/sh", "--", "-c", body]
     run = subprocess.Popen(command, env=variables, stdout=subprocess.PIPE, stderr=subprocess.STDOUT, text=True)
-    wait_for_file(f"{signs}/ready")
+    wait_until(lambda: os.path.exists(f"{signs}/ready"))
     began = time.monotonic()
     run.send_signal(number)
     report = run.communicate(timeout=60)[0]

@@ -10,6 +10,8 @@ import os
 import random
 import subprocess
 
+from helpers import rehearse, write_script
+
 HERE = os.path.realpath(".")
 FOLDERS = ["disk/books", "disk/old books", "disk/bücher (2)"]
 NEIGHBORS = ["disk/books2", "disk/books-old", "disk/old", "disk/other/books"]
@@ -65,13 +67,10 @@ for is_from_home in [False] * 400 + [True] * 400:
     if f"{place}\n" != reached.stdout:
         continue  # The shell split it at a space, or left a tilde as it was.
 
-    with open("job", "w") as job:
-        job.write(f"#!/bin/sh\n{line}\n")
-    os.chmod("job", 0o755)
+    write_script("job", f"#!/bin/sh\n{line}\n")
     given = rng.choice([folder, f"{HERE}/{folder}/.", f"link{FOLDERS.index(folder)}"])
     script = rng.choice([["job"], ["/bin/sh", "--", "-c", line]])
-    command = [os.environ["PROGRAM"], "--rehearse-only", given, *script]
-    run = subprocess.run(command, capture_output=True, text=True)
+    run = rehearse("--rehearse-only", given, *script)
 
     if place == folder:
         assert run.returncode == 1 and run.stdout.startswith("REFUSED"), (home, line, run)

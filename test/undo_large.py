@@ -5,24 +5,18 @@ import os
 import signal
 import struct
 import subprocess
-import time
 
-PROGRAM = os.environ["PROGRAM"]
+from helpers import PROGRAM, expect_ok, wait_until
+
 ANYTHING = ["--scope=."] + [f"--max-{kind}=99999" for kind in ["additions", "edits", "renames", "deletions"]]
 
 
-def rehearse(*arguments):
-    run = subprocess.run([PROGRAM, *arguments], capture_output=True, text=True, timeout=240)
-    assert run.returncode == 0 and run.stderr == "", (arguments, run.stdout[-500:], run.stderr)
-    return run.stdout
-
-
 def run_with_backup(folder, *command):
-    rehearse(folder, *ANYTHING, "--backup", f"{folder}.saved", "--", *command)
+    expect_ok(folder, *ANYTHING, "--backup", f"{folder}.saved", "--", *command)
 
 
 def undo(folder):
-    return rehearse(folder, "--undo", f"{folder}.saved")
+    return expect_ok(folder, "--undo", f"{folder}.saved")
 
 
 def listing(folder):
@@ -30,12 +24,15 @@ def listing(folder):
     return sorted(subprocess.run(command, capture_output=True, check=True).stdout.splitlines())
 
 
+def has_begun(folder):
+    return os.path.isdir(f"{folder}/d0") and os.listdir(f"{folder}/d0")
+
+
 def stop_undo(folder, stop):
     """Sends an undo a signal once it has made a draft in d0, and returns its report."""
     with open("report", "w+") as report:
         running = subprocess.Popen([PROGRAM, folder, "--undo", f"{folder}.saved"], stdout=report)
-        while running.poll() is None and not (os.path.isdir(f"{folder}/d0") and os.listdir(f"{folder}/d0")):
-            time.sleep(0.001)
+        wait_until(lambda: running.poll() is not None or has_begun(folder), interval=0.001, limit=240)
         running.send_signal(stop)
         assert running.wait(timeout=240) == -stop
         report.seek(0)

@@ -11,6 +11,8 @@ import stat
 import subprocess
 import sys
 
+from helpers import rehearse
+
 FOLDERS = ["d", "d/e", "d-d"]
 FILES = ["a", "b", "d/a", "d/b", "d/e/a", "d-d/a"]
 NEW = ["n", "d/n", "d/e/b", "n/x", "a/x", "d/e/b/x"]
@@ -84,15 +86,11 @@ def in_the_way(changed, before, left, now):
     return sorted(found)
 
 
-def rehearse(*arguments):
-    return subprocess.run([os.environ["PROGRAM"], "data", *arguments], capture_output=True, text=True)
-
-
 def real_run(rng, backup):
     """Returns the folder before and after a real run, which does more than its rehearsal."""
     before = read("data")
     body = random_commands(rng, rng.randint(1, 4))
-    run = rehearse("/bin/sh", "--backup", backup, "--", "-c", f'[ "$PWD" = "$ORIGINAL" ] || exit 0; {body}')
+    run = rehearse("data", "/bin/sh", "--backup", backup, "--", "-c", f'[ "$PWD" = "$ORIGINAL" ] || exit 0; {body}')
     if run.returncode == 1:
         assert read("data") == before and not os.path.exists(backup), run
         return None
@@ -108,7 +106,7 @@ def undo(backup, before, left):
     now, elsewhere = read("data"), (read("outside"), read(backup))
     changed = {path for path in {*before, *left} if before.get(path) != left.get(path)}
     obstacles = in_the_way(changed, before, left, now)
-    run = rehearse("--undo", backup)
+    run = rehearse("data", "--undo", backup)
     case = (os.getcwd(), backup, run)
     if obstacles:
         lines = [f"! {path or '.'} has changed since the real run\n" for path in obstacles]
