@@ -19,8 +19,8 @@ fn source_of(script: [u8]) -> [u8] {
   if script.starts_with("#!") { script } else { script[..0] }
 }
 
-fn texts_of(script: [u8], arguments: [Text]) -> List<List<u8>> {
-  [copy script] + arguments.map(argument => system.raw_name_bytes(argument))
+fn bytes_of(arguments: [Text]) -> List<List<u8>> {
+  arguments.map(argument => system.raw_name_bytes(argument))
 }
 
 fn arguments_where(arguments: [Text], is_found_in: fn([u8]) -> Bool) -> List<Text> {
@@ -29,7 +29,8 @@ fn arguments_where(arguments: [Text], is_found_in: fn([u8]) -> Bool) -> List<Tex
 
 // Each word is listed once, where it first appears.
 pub fn for_times(script: [u8], arguments: [Text]) -> List<Finding> {
-  words = texts_of(source_of(script), arguments).flat_map(text => file_times.words_in(text))
+  words = file_times.words_in(source_of(script))
+    + bytes_of(arguments).flat_map(text => file_times.words_in(text))
   Set.of(words).keys().map(word => Finding.asks_for_time(word))
 }
 
@@ -43,7 +44,8 @@ pub fn for_spellings(
   claim if succeeds { absolute_paths.are_spellings_of(result, folder) }
 
   // No path goes on past a line feed, so none is made of two of these texts.
-  Spellings.find(folder, contents, texts_of(script, arguments).join("\n".bytes))
+  texts = [copy script] + bytes_of(arguments)
+  Spellings.find(folder, contents, texts.join("\n".bytes))
 }
 
 pub spec fn names_folder(script: [u8], arguments: [Text], spellings: Spellings) -> Bool {
